@@ -1,0 +1,24 @@
+# Notes
+
+## Open questions
+SPEC.md leaves these to the program. Where there was a choice, it errs toward giving more help.
+
+- **How soon does help fade, and how long is a long absence?** For now an entry has help the first
+  3 times, and once more whenever it has been missing from 3 lessons in a row. Options change both.
+  Every appearance counts, so an entry can fade within one story.
+- **What tells two senses apart?** For now it's the gloss. So "dog" and "a dog" are two entries,
+  which the glossary shows side by side.
+- **Is a word in syllabary the same entry as that word in Latin letters?** Only if the teacher gives
+  both the same dictionary form. The program never transliterates.
+- **Should a new inflection of a familiar entry get help?** For now it doesn't, since SPEC.md counts
+  entries. The glossary lists it, and points to the dictionary form.
+
+## Rules that must always hold
+1. My story is printed exactly as I spelled it, and help never cuts a word in two.
+2. Every gloss beside a word is the one that I wrote on that mark. None is invented or guessed.
+3. An entry has help the first time that my learners meet it, even inside a phrase, and again after
+   a long absence.
+4. An entry that they have met often and lately has no help.
+5. Meeting one sense of a spelling never counts as meeting another.
+6. The glossary has every entry that they have met so far, once, and no other.
+7. If I make a mistake in a mark, I'm told where, and no reader is printed.
