@@ -1,0 +1,57 @@
+// These tests run the real main on a simulated machine.
+import server/scenarios { CommandResult, run_command, start_command, write_file }
+
+// Runs a test's commands on a machine that has a few stories.
+fn with_tool(scene: fn()) {
+  files = [
+    ("water", "[ᎠᎹ||water] [ᎠᏆᏚᎵᎭ|ᎤᏚᎵᎭ|wants].\n"),
+    ("salt", "[ᎠᎹ||salt] [ᎤᏚᎵᎭ||wants].\n"),
+    ("unclosed", "ᎣᏏᏲ\nᎠᎹ [ᎩᏟ\n"),
+    ("unglossed", "[ᎠᎹ||]\n"),
+  ]
+
+  scenarios.run(main, autostart: false, files: files.map(x => (x.0, x.1.bytes)), scene)
+}
+
+test "the stories are printed in the order given" with scenarios {
+  with_tool(() => {
+    expect run_command("water salt") == CommandResult { stdout: "ᎠᎹ ᎠᏆᏚᎵᎭ.\n\nᎠᎹ ᎤᏚᎵᎭ.\n" }
+  })
+}
+
+test "each story's mistake is reported, and nothing is printed" with scenarios {
+  with_tool(() => {
+    expect run_command("water unclosed unglossed salt") == CommandResult {
+      exit_code: 1,
+      stderr: "unclosed:2:4: this mark is never closed with ]\nunglossed:1:1: this mark has no gloss\n",
+    }
+  })
+}
+
+test "a story that can't be read is reported, and nothing is printed" with scenarios {
+  with_tool(() => {
+    expect run_command("water x")
+      == CommandResult { exit_code: 2, stderr: "readers: x: no such file or folder\n" }
+
+    write_file("utf16", [0xff, 0xfe, 0xa0, 0x13])
+    expect run_command("utf16") == CommandResult {
+      exit_code: 2,
+      stderr: "readers: utf16: it isn't UTF-8 text (save it as plain text, in UTF-8)\n",
+    }
+  })
+}
+
+test "at least one story is needed" with scenarios {
+  with_tool(() => {
+    expect run_command("").exit_code == 2
+    expect run_command("--help").stdout.contains("[words|dictionary form|gloss]")
+  })
+}
+
+test "output that's lost is reported" with scenarios {
+  with_tool(() => {
+    process = start_command("water")
+    process.close_output()
+    expect process.wait_for_exit(1m) == 3
+  })
+}

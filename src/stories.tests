@@ -1,0 +1,96 @@
+import tasks
+
+// Lists each mark as "words/form/gloss".
+fn marks_in(source: Str) -> List<Text> {
+  story = parse(source)
+  story.marks.map(mark => "{story.text[mark.start..mark.end]}/{mark.form}/{mark.gloss}")
+}
+
+test "a mark has words, a dictionary form and a gloss" {
+  source = "[ᎠᎹ||water] [ᎠᏆᏚᎵᎭ|ᎤᏚᎵᎭ|wants]."
+  expect parse(source).text == "ᎠᎹ ᎠᏆᏚᎵᎭ."
+  expect marks_in(source) == ["ᎠᎹ/ᎠᎹ/water", "ᎠᏆᏚᎵᎭ/ᎤᏚᎵᎭ/wants"]
+}
+
+test "a phrase holds other marks, and may run over a line" {
+  source = "[[osda||good]\n[sunalei||morning]||good\n  morning]!"
+  expect parse(source).text == "osda\nsunalei!"
+  expect marks_in(source)
+    == ["osda/osda/good", "sunalei/sunalei/morning", "osda\nsunalei/osda sunalei/good morning"]
+}
+
+test "spaces around a mark's words stay in the story" {
+  expect parse("a[ b\u{a0}| c | d ]e").text == "a b\u{a0}e"
+  expect marks_in("a[ b\u{a0}| c | d ]e") == ["b/c/d"]
+}
+
+test "an accent is kept as it was typed, though the entry is the same" {
+  source = "[\u{e1}ma||salt] [a\u{301}ma||salt]"
+  expect marks_in(source) == ["\u{e1}ma/\u{e1}ma/salt", "a\u{301}ma/a\u{301}ma/salt"]
+  expect parse(source).marks[0].entry == parse(source).marks[1].entry
+}
+
+expect parse("\u{feff}a\r\n\r\n\tb ").text == "a\r\n\r\n\tb "
+expect parse("") == Story { text: "", marks: [] }
+expect marks_in(`[\[a\]|b\|c|d\\]`) == [`[a]/b|c/d\`]
+
+test "each mistake is named, with its place" {
+  (source, problem, line, column) = each(
+    ("ᎠᎹ\nᎠᎹ [ᎩᏟ", Problem.never_closed, 2, 4),
+    ("[a [b||c]", Problem.never_closed, 1, 1),
+    ("[a|b", Problem.never_closed, 1, 1),
+    ("[a|b|c", Problem.never_closed, 1, 1),
+    ("[a||b]]", Problem.never_opened, 1, 7),
+    ("a|b|c]", Problem.bar_outside, 1, 2),
+    ("\u{feff}[a]", Problem.too_few_parts, 1, 1),
+    ("[a||b] [a|b]", Problem.too_few_parts, 1, 8),
+    ("[a|b|c|d]", Problem.too_many_parts, 1, 1),
+    ("[a||b\n[c||d]", Problem.mark_in_label, 1, 1),
+    ("[a|[b||c]|d]", Problem.mark_in_label, 1, 1),
+    ("[ |a|b]", Problem.no_words, 1, 1),
+    ("[a||b] [a|a|\u{a0}]", Problem.no_gloss, 1, 8),
+    (`a\b`, Problem.bad_escape, 1, 2),
+    (`[a||b\`, Problem.bad_escape, 1, 6),
+  )
+
+  _ = parse(source) catch e {
+    expect e == Mistake { problem, line, column }
+    return
+  }
+
+  panic("the mistake was accepted")
+}
+
+fn escaped(text: Str) -> Text {
+  text.replace(`\`, `\\`).replace("[", `\[`).replace("]", `\]`).replace("|", `\|`)
+}
+
+test "any text comes back exactly, outside a mark or inside one" (a: Text, b: Text, c: Text) {
+  story = parse("Ꭰ{escaped(a)}[Ꭱ{escaped(b)}[Ꭲ|x|y]|z|w]{escaped(c)}")
+  expect story.text == "Ꭰ{a}Ꭱ{b}Ꭲ{c}"
+  expect story.marks.map(mark => copy story.text[mark.start..mark.end]) == ["Ꭲ", "Ꭱ{b}Ꭲ"]
+}
+
+const sample = "[[osda||good] [sunalei|sunalei|morning]||good morning], [ama||water]."
+
+test "leaving out any one bracket or bar is noticed" {
+  for at, byte in sample.bytes {
+    if markup.has(byte) {
+      expect parse("{sample[..at]}{sample[at + 1..]}") fails Mistake { .. }
+    }
+  }
+}
+
+test "damaged input is read or refused, without a hang or a panic" (position: u16, damage: Text?) {
+  at = Int(position) % sample.size
+  source = if damage is some(text) {
+    "{sample[..at]}{text}{sample[at + 1..]}"
+  } else {
+    copy sample[..at]
+  }
+
+  _ = tasks.isolated(
+    limits: tasks.Limits { cpu: :total(1s), memory: 1 << 28 },
+    () => marks_in(source).size catch Mistake(_) { 0 },
+  )
+}
