@@ -17,17 +17,111 @@ fn is_due(known: Familiarity?, lesson: Size, pace: Pace) -> Bool {
 
 // Returns, for each mark of each lesson, whether it has help.
 pub fn plan(lessons: [Story], pace: Pace) -> List<List<Bool>> {
+  claim result.size == lessons.size
+  claim every lesson, story in lessons {
+    follows_rule(result[lesson], lessons[..lesson], story.marks, pace)
+  }
+
   var known = Map<Entry, Familiarity>(), help = List<List<Bool>>()
   for lesson, story in lessons {
-    var due = List<Bool>()
-    for mark in story.marks {
-      before = known.get(mark.entry)
-      due.push(is_due(before, lesson, pace))
-      known[mark.entry] = Familiarity { times: (before?.times else 0) + 1, last_lesson: lesson }
+    invariant help.size == lesson
+    invariant every entry: Entry { remembers(known.get(entry), lessons[..lesson], [], entry) }
+    invariant every done in 0..lesson {
+      follows_rule(help[done], lessons[..done], lessons[done].marks, pace)
     }
 
-    help.push(due)
+    help.push(plan_lesson(edit known, lessons[..lesson], story.marks, pace))
   }
 
   help
+}
+
+fn plan_lesson(
+  edit known: Map<Entry, Familiarity>,
+  earlier: [Story],
+  marks: [Mark],
+  pace: Pace,
+) -> List<Bool> {
+  proved require every entry: Entry { remembers(known.get(entry), earlier, [], entry) }
+  claim every entry: Entry { remembers(known.get(entry), earlier, marks, entry) }
+  claim follows_rule(result, earlier, marks, pace)
+
+  lesson = earlier.size
+  var due = List<Bool>()
+  for at, mark in marks {
+    invariant every entry: Entry { remembers(known.get(entry), earlier, marks[..at], entry) }
+    invariant follows_rule(due, earlier, marks[..at], pace)
+
+    before = known.get(mark.entry)
+    due.push(is_due(before, lesson, pace))
+    known[mark.entry] = Familiarity { times: (before?.times else 0) + 1, last_lesson: lesson }
+  }
+
+  due
+}
+
+// The rule, in terms of the stories alone. `earlier` is the lessons before this one, and `so_far`
+// is this one's marks before the mark in question.
+spec fn needs_help(earlier: [Story], so_far: [Mark], entry: Entry, pace: Pace) -> Bool {
+  times_met(earlier, so_far, entry) < pace.times
+    or (times_in(so_far, entry) == 0
+      and is_absent_from(earlier, earlier.size - pace.absence, entry))
+}
+
+spec fn follows_rule(due: [Bool], earlier: [Story], marks: [Mark], pace: Pace) -> Bool {
+  due.size == marks.size and every at, mark in marks {
+    due[at] == needs_help(earlier, marks[..at], mark.entry, pace)
+  }
+}
+
+spec fn times_in(marks: [Mark], entry: Entry) -> Int { marks.count(mark => mark.entry == entry) }
+
+spec fn times_met(earlier: [Story], so_far: [Mark], entry: Entry) -> Int {
+  earlier.sum(story => times_in(story.marks, entry)) + times_in(so_far, entry)
+}
+
+// Whether the entry is in none of the lessons from `first` on.
+spec fn is_absent_from(lessons: [Story], first: Int, entry: Entry) -> Bool {
+  every lesson, story in lessons { lesson < first or times_in(story.marks, entry) == 0 }
+}
+
+// Whether `known` is a true summary of the marks that have been read.
+spec fn remembers(known: Familiarity?, earlier: [Story], so_far: [Mark], entry: Entry) -> Bool {
+  met = known else return times_met(earlier, so_far, entry) == 0
+  last = met.last_lesson
+  met.times == times_met(earlier, so_far, entry)
+    and if times_in(so_far, entry) > 0 {
+      last == earlier.size
+    } else {
+      last < earlier.size
+        and times_in(earlier[last].marks, entry) > 0
+        and is_absent_from(earlier, last + 1, entry)
+    }
+}
+
+// What must never happen, whatever the pace: a learner meets an entry without help, though it's
+// new, or was in none of the last `absence` lessons.
+pub proof fn nobody_is_left_guessing(lessons: [Story], pace: Pace, lesson: Size, at: Size) {
+  require lesson < lessons.size and at < lessons[lesson].marks.size
+
+  spec entry = lessons[lesson].marks[at].entry
+
+  require every mark in lessons[lesson].marks[..at] { mark.entry != entry }
+
+  spec is_new = every story in lessons[..lesson] { lacks(story, entry) }
+  spec is_forgotten = every past in 0..lesson {
+    lesson - past > pace.absence or lacks(lessons[past], entry)
+  }
+
+  claim if plan(lessons, pace) returns help {
+    if is_new { help[lesson][at] }
+  }
+
+  claim if plan(lessons, pace) returns help {
+    if is_forgotten { help[lesson][at] }
+  }
+}
+
+spec fn lacks(story: Story, entry: Entry) -> Bool {
+  every mark in story.marks { mark.entry != entry }
 }
