@@ -3,15 +3,23 @@
 // Reads the stories in lesson order, and prints a reader for each.
 import cli
 import io
+import ./fading { Count, Pace }
+import ./readers
 import ./stories { Story }
 
 // Turns annotated stories into readers whose help fades. Name the stories in lesson order, and mark
 // words in them as [words|dictionary form|gloss].
-data Options { files: Files }
+data Options {
+  files: Files,
+  times: Count = 3,    // give help the first N times that an entry appears
+  absence: Count = 3,  // give help again after N lessons in a row without the entry
+}
 
 type Files = List<cli.File> where it.size > 0
 
-Options is cli.Cli { files as "STORY" }
+Options is cli.Cli {
+  files as "STORY", times as "--times N", absence as "--absence N"
+}
 
 const exit_mistake: u8 = 1
 const exit_unreadable: u8 = 2
@@ -50,10 +58,24 @@ fn read_stories(files: [cli.File]) -> List<Story> {
   lessons
 }
 
+fn booklet(lessons: [Story], pace: Pace) -> Text {
+  var sections = List<Text>()
+  for lesson, due in fading.plan(lessons, pace) {
+    sections.push(section("Lesson {lesson + 1}", readers.with_help(lessons[lesson], due)))
+  }
+
+  sections.join("\n")
+}
+
+fn section(heading: Str, body: Str) -> Text {
+  ending = if body.is_empty() or body.ends_with("\n") { "" } else { "\n" }
+  "{heading}\n{"=".repeat(heading.size)}\n\n{body}{ending}"
+}
+
 fn main() -> u8 {
   options = cli.read<Options>("readers") catch e { return cli.report(e) }
   lessons = read_stories(options.files) catch refused { return refused.exit_code }
-  output = lessons.map(story => story.text).join("\n")
+  output = booklet(lessons, Pace { times: options.times, absence: options.absence })
   io.write_stdout(output) catch e {
     return io.report(exit_output_lost, "readers: the output is incomplete: {e}")
   }

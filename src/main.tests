@@ -13,9 +13,47 @@ fn with_tool(scene: fn()) {
   scenarios.run(main, autostart: false, files: files.map(x => (x.0, x.1.bytes)), scene)
 }
 
-test "the stories are printed in the order given" with scenarios {
+test "the stories become lessons in the order given" with scenarios {
   with_tool(() => {
-    expect run_command("water salt") == CommandResult { stdout: "ᎠᎹ ᎠᏆᏚᎵᎭ.\n\nᎠᎹ ᎤᏚᎵᎭ.\n" }
+    expect run_command("--times 1 water salt") == CommandResult {
+      stdout: """
+        Lesson 1
+        ========
+
+        ᎠᎹ [water] ᎠᏆᏚᎵᎭ [ᎤᏚᎵᎭ: wants].
+
+        Lesson 2
+        ========
+
+        ᎠᎹ [salt] ᎤᏚᎵᎭ.
+
+        """,
+    }
+  })
+}
+
+// Returns the lines of the readers that have the word ᎠᎹ.
+fn lines_with_ama(arguments: Str) -> List<Text> {
+  run_command(arguments).stdout.lines().filter_map(line => {
+    if line.starts_with("ᎠᎹ ") { some(copy line) } else { none }
+  })
+}
+
+test "help is given three times, and again after three lessons' absence" with scenarios {
+  with_tool(() => {
+    write_file("a", "[ᎠᎹ||water] .")
+    write_file("empty", "")
+    (helped, bare) = ("ᎠᎹ [water] .", "ᎠᎹ .")
+    expect lines_with_ama("a a a a empty empty a empty empty empty a a")
+      == [helped, helped, helped, bare, bare, helped, bare]
+    expect lines_with_ama("--times 2 --absence 1 a a a empty a") == [helped, helped, bare, helped]
+  })
+}
+
+test "a pace of 0 is refused" with scenarios {
+  with_tool(() => {
+    result = run_command("water {each("--times", "--absence")} 0")
+    expect result.exit_code == 2 and result.stdout == ""
   })
 }
 

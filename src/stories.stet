@@ -6,6 +6,9 @@ import ./entries { Entry }
 // `start` and `end` are byte offsets in the story's text.
 pub data Mark { start: Size, end: Size, form: Text, gloss: Text, entry: Entry }
 
+// Returns the words that the mark covers in its story's text, on one line.
+pub fn Mark.words(self, text: Str) -> Text { single_spaced(text[@start..@end]) }
+
 // `text` is the story without its markup. The marks are in the order in which they end, so a phrase
 // comes after the words inside it.
 pub data Story { text: Text, marks: List<Mark> }

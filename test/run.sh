@@ -19,7 +19,7 @@ expect_text() {
 }
 
 printf '[a||first]\nb\n' > in
-printf 'a\nb\n' > expected
+printf 'Lesson 1\n========\n\na [first]\nb\n' > expected
 expect_exit 0 "$PROGRAM" in
 diff expected out
 

@@ -1,0 +1,80 @@
+// Sets help into a story's text.
+import unicode
+import ./stories { Mark, Story }
+
+// Returns the story with help beside the marks for which `due` is true.
+pub fn with_help(story: Story, due: [Bool]) -> Text {
+  var reader = ""
+  for passage in passages(story, due) {
+    reader.add(passage.text)
+    if passage.help is some(help) { reader.add(" {help}") }
+  }
+
+  reader
+}
+
+// A stretch of the story, and the help that follows it.
+data Passage { text: Str, help: Help? }
+
+// Cuts the story into a passage for each mark, and one for what's left.
+fn passages(story: Story, due: [Bool]) -> List<Passage> {
+  require due.size == story.marks.size
+
+  var cut = List<Passage>(), done = 0
+  for at, mark in story.marks {
+    // Marks on parts of one word all have their help after it.
+    end = if mark.end <= done { done } else { word_end(story.text, mark.end) }
+    help = if due[at] { some(help_for(mark, story.text, end)) } else { none }
+    cut.push(Passage { text: story.text[done..end], help })
+    done = end
+  }
+
+  cut.push(Passage { text: story.text[done..], help: none })
+  cut
+}
+
+// `words` is given unless the help is for just the word before it, and `form` unless it's the same
+// as the marked words.
+data Help { words: Text?, form: Text?, gloss: Text }
+
+Help is Shown {
+  fn text(self) -> Text {
+    var help = "["
+    if @words is some(words) { help.add("{words} = ") }
+    if @form is some(form) { help.add("{form}: ") }
+    "{help}{@gloss}]"
+  }
+}
+
+// `at` is where in the text the help will go.
+fn help_for(mark: Mark, text: Str, at: Size) -> Help {
+  words = mark.words(text)
+  is_whole_word =
+    at == mark.end and is_word_start(text, mark.start) and not words.chars.any(is_word_break)
+  Help {
+    words: if is_whole_word { none } else { words },
+    form: if words == mark.form { none } else { mark.form },
+    gloss: mark.gloss,
+  }
+}
+
+// Returns the end of the word that reaches `at`, before any punctuation that follows it. Latin
+// spellings use colons, question marks, apostrophes and digits inside words, so only a space or a
+// dash is sure to end one.
+fn word_end(text: Str, at: Size) -> Size {
+  (tail, _) = unicode.split_prefix_where(text[at..], c => not is_word_break(c))
+  (letters, _) = unicode.split_suffix_where(tail, is_outer_punctuation)
+  at + letters.size
+}
+
+fn is_word_start(text: Str, at: Size) -> Bool {
+  (before, _) = unicode.split_suffix_where(text[..at], is_outer_punctuation)
+  before.is_empty() or not unicode.split_suffix_where(before, is_word_break).1.is_empty()
+}
+
+fn is_word_break(c: Char) -> Bool { c.is_space() or c is '—' | '–' }
+
+// An apostrophe isn't here, since it may be a glottal stop.
+fn is_outer_punctuation(c: Char) -> Bool {
+  c is '.' | ',' | ';' | ':' | '!' | '?' | '…' | '"' | '“' | '”' | '«' | '»' | '(' | ')'
+}

@@ -1,0 +1,43 @@
+import ./stories
+
+fn with_all_help(source: Str) -> Text {
+  story = stories.parse(source)
+  with_help(story, story.marks.map(_ => true))
+}
+
+test "help follows its word, inside any punctuation" {
+  expect with_all_help("“[ᎣᏏᏲ||hello]!”") == "“ᎣᏏᏲ [hello]!”"
+  expect with_all_help("[ᎩᏟ||dog]—[ᏪᏌ||cat]\r\n") == "ᎩᏟ [dog]—ᏪᏌ [cat]\r\n"
+}
+
+test "help gives the dictionary form if it's spelled differently" {
+  expect with_all_help("[ᎠᏆᏚᎵᎭ|ᎤᏚᎵᎭ|wants].") == "ᎠᏆᏚᎵᎭ [ᎤᏚᎵᎭ: wants]."
+  expect with_all_help("[ᎠᎹ|ᎠᎹ|water]") == "ᎠᎹ [water]"
+}
+
+test "a phrase's help says which words it covers" {
+  story = stories.parse("[[osda||good]\n[sunalei||morning]||good morning].")
+  expect with_help(story, [true, true, true])
+    == "osda [good]\nsunalei [morning] [osda sunalei = good morning]."
+  expect with_help(story, [false, false, true]) == "osda\nsunalei [osda sunalei = good morning]."
+  expect with_help(story, [true, false, false]) == "osda [good]\nsunalei."
+  expect with_all_help("[a b|c d|e]") == "a b [a b = c d: e]"
+}
+
+test "help for part of a word waits for the word's end" {
+  expect with_all_help("[ᎠᎹ||water]Ᏹ.") == "ᎠᎹᏱ [ᎠᎹ = water]."
+  expect with_all_help("ᎠᎹ[Ᏹ||at]") == "ᎠᎹᏱ [Ᏹ = at]"
+  expect with_all_help("[[a||x][b||y]c||z] d") == "abc [a = x] [b = y] [z] d"
+}
+
+test "signs for tone, length and the glottal stop stay in their word" {
+  word = each("a\u{301}", "a:ma", "a?a", "a'", "a’a", "a²³ma", "a-ma")
+  expect with_all_help("[a||x]{word[1..]}, b") == "{word} [a = x], b"
+}
+
+test "without help, a reader is its story" (a: Text, b: Text) {
+  words = "{a}ᎠᎹ{b}"
+  mark = stories.parse("[ᎠᎹ||water]").marks[0]
+  story = Story { text: words, marks: [Mark { ..mark, start: a.size, end: a.size + mark.end }] }
+  expect with_help(story, [false]) == words
+}
