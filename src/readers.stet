@@ -20,8 +20,19 @@ data Passage { text: Str, help: Help? }
 fn passages(story: Story, due: [Bool]) -> List<Passage> {
   require due.size == story.marks.size
 
+  // Nothing in the story is lost, added or changed.
+  claim result.flat_map(passage => passage.text.bytes) == story.text.bytes
+
+  // There's help for the marks that are due and nothing else, and it has that mark's own gloss.
+  claim result.size == story.marks.size + 1 and result[story.marks.size].help is none
+  claim every at, mark in story.marks { is_faithful(result[at].help, mark, due[at]) }
+
   var cut = List<Passage>(), done = 0
   for at, mark in story.marks {
+    invariant cut.size == at and 0 <= done <= story.text.size
+    invariant cut.flat_map(passage => passage.text.bytes) == story.text.bytes[..done]
+    invariant every past in 0..at { is_faithful(cut[past].help, story.marks[past], due[past]) }
+
     // Marks on parts of one word all have their help after it.
     end = if mark.end <= done { done } else { word_end(story.text, mark.end) }
     help = if due[at] { some(help_for(mark, story.text, end)) } else { none }
@@ -31,6 +42,11 @@ fn passages(story: Story, due: [Bool]) -> List<Passage> {
 
   cut.push(Passage { text: story.text[done..], help: none })
   cut
+}
+
+spec fn is_faithful(help: Help?, mark: Mark, is_due: Bool) -> Bool {
+  given = help else return not is_due
+  is_due and given.gloss == mark.gloss and (given.form is none or given.form == mark.form)
 }
 
 // `words` is given unless the help is for just the word before it, and `form` unless it's the same
