@@ -1,9 +1,10 @@
 // readers STORY...
 //
-// Reads the stories in lesson order, and prints a reader for each.
+// Reads the stories in lesson order, and prints a reader for each, and then a glossary.
 import cli
 import io
 import ./fading { Count, Pace }
+import ./glossary
 import ./readers
 import ./stories { Story }
 
@@ -64,6 +65,7 @@ fn booklet(lessons: [Story], pace: Pace) -> Text {
     sections.push(section("Lesson {lesson + 1}", readers.with_help(lessons[lesson], due)))
   }
 
+  sections.push(section("Glossary through lesson {lessons.size}", glossary.of(lessons)))
   sections.join("\n")
 }
 

@@ -27,6 +27,14 @@ test "the stories become lessons in the order given" with scenarios {
 
         ᎠᎹ [salt] ᎤᏚᎵᎭ.
 
+        Glossary through lesson 2
+        =========================
+
+        ᎠᎹ: salt (from lesson 2, met 1 time)
+        ᎠᎹ: water (from lesson 1, met 1 time)
+        ᎠᏆᏚᎵᎭ → ᎤᏚᎵᎭ: wants
+        ᎤᏚᎵᎭ: wants (from lesson 1, met 2 times)
+
         """,
     }
   })

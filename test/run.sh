@@ -19,7 +19,18 @@ expect_text() {
 }
 
 printf '[a||first]\nb\n' > in
-printf 'Lesson 1\n========\n\na [first]\nb\n' > expected
+cat > expected <<'END'
+Lesson 1
+========
+
+a [first]
+b
+
+Glossary through lesson 1
+=========================
+
+a: first (from lesson 1, met 1 time)
+END
 expect_exit 0 "$PROGRAM" in
 diff expected out
 
