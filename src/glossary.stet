@@ -20,9 +20,24 @@ pub fn of(lessons: [Story]) -> Text {
 }
 
 fn listings(lessons: [Story]) -> Map<Entry, Listing> {
+  // The entries that appear are listed, with the right counts, and no others are.
+  claim every entry: Entry { is_counted(result.get(entry), appearances(lessons, entry)) }
+
   var found = Map<Entry, Listing>()
   for lesson, story in lessons {
-    for mark in story.marks {
+    invariant every entry: Entry {
+      is_counted(found.get(entry), appearances(lessons[..lesson], entry))
+    }
+
+    for at, mark in story.marks {
+      invariant every entry: Entry {
+        is_counted(
+          found.get(entry),
+          appearances(lessons[..lesson], entry)
+            + story.marks[..at].count(past => past.entry == entry),
+        )
+      }
+
       if edit found.get(mark.entry) is some(listing) {
         listing.times += 1
       } else {
@@ -37,6 +52,14 @@ fn listings(lessons: [Story]) -> Map<Entry, Listing> {
   }
 
   found
+}
+
+spec fn appearances(lessons: [Story], entry: Entry) -> Int {
+  lessons.sum(story => story.marks.count(mark => mark.entry == entry))
+}
+
+spec fn is_counted(listing: Listing?, times: Int) -> Bool {
+  if listing is some(listed) { times > 0 and listed.times == times } else { times == 0 }
 }
 
 fn entry_line(listing: Listing) -> Line {
