@@ -3,9 +3,8 @@
 // Reads the stories in lesson order, and prints a reader for each, and then a glossary.
 import cli
 import io
+import ./booklet
 import ./fading { Count, Pace }
-import ./glossary
-import ./readers
 import ./stories { Story }
 
 // Turns annotated stories into readers whose help fades. Name the stories in lesson order, and mark
@@ -14,12 +13,13 @@ data Options {
   files: Files,
   times: Count = 3,    // give help the first N times that an entry appears
   absence: Count = 3,  // give help again after N lessons in a row without the entry
-}
+  lesson: Count?,      // print only lesson N, with the glossary up to there
+} where (lesson else 1) <= files.size, "--lesson is past the last story"
 
 type Files = List<cli.File> where it.size > 0
 
 Options is cli.Cli {
-  files as "STORY", times as "--times N", absence as "--absence N"
+  files as "STORY", times as "--times N", absence as "--absence N", lesson as "--lesson N"
 }
 
 const exit_mistake: u8 = 1
@@ -59,25 +59,16 @@ fn read_stories(files: [cli.File]) -> List<Story> {
   lessons
 }
 
-fn booklet(lessons: [Story], pace: Pace) -> Text {
-  var sections = List<Text>()
-  for lesson, due in fading.plan(lessons, pace) {
-    sections.push(section("Lesson {lesson + 1}", readers.with_help(lessons[lesson], due)))
-  }
-
-  sections.push(section("Glossary through lesson {lessons.size}", glossary.of(lessons)))
-  sections.join("\n")
-}
-
-fn section(heading: Str, body: Str) -> Text {
-  ending = if body.is_empty() or body.ends_with("\n") { "" } else { "\n" }
-  "{heading}\n{"=".repeat(heading.size)}\n\n{body}{ending}"
-}
-
 fn main() -> u8 {
   options = cli.read<Options>("readers") catch e { return cli.report(e) }
   lessons = read_stories(options.files) catch refused { return refused.exit_code }
-  output = booklet(lessons, Pace { times: options.times, absence: options.absence })
+  pace = Pace { times: options.times, absence: options.absence }
+  output = if options.lesson is some(number) {
+    booklet.of(lessons[..number], pace, first: number - 1)
+  } else {
+    booklet.of(lessons, pace)
+  }
+
   io.write_stdout(output) catch e {
     return io.report(exit_output_lost, "readers: the output is incomplete: {e}")
   }

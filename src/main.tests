@@ -58,6 +58,40 @@ test "help is given three times, and again after three lessons' absence" with sc
   })
 }
 
+test "one lesson remembers those before it, and shows nothing of those after" with scenarios {
+  with_tool(() => {
+    expect run_command("--times 1 --lesson 2 water water salt") == CommandResult {
+      stdout: """
+        Lesson 2
+        ========
+
+        ᎠᎹ ᎠᏆᏚᎵᎭ.
+
+        Glossary through lesson 2
+        =========================
+
+        ᎠᎹ: water (from lesson 1, met 2 times)
+        ᎠᏆᏚᎵᎭ → ᎤᏚᎵᎭ: wants
+        ᎤᏚᎵᎭ: wants (from lesson 1, met 2 times)
+
+        """,
+    }
+
+    expect run_command("--lesson 1 water") == run_command("water")
+  })
+}
+
+test "a lesson that isn't there is refused" with scenarios {
+  with_tool(() => {
+    expect run_command("--lesson 3 water salt") == CommandResult {
+      exit_code: 2,
+      stderr: "readers: --lesson is past the last story (see --help)\n",
+    }
+
+    expect run_command("--lesson 0 water").exit_code == 2
+  })
+}
+
 test "a pace of 0 is refused" with scenarios {
   with_tool(() => {
     result = run_command("water {each("--times", "--absence")} 0")
