@@ -41,3 +41,38 @@ test "without help, a reader is its story" (a: Text, b: Text) {
   story = Story { text: words, marks: [Mark { ..mark, start: a.size, end: a.size + mark.end }] }
   expect with_help(story, [false]) == words
 }
+
+table Token | source: Str {
+  letter    | "Ꭰ"
+  accent    | "\u{301}"
+  colon     | ":"
+  space     | " "
+  newline   | "\n"
+  open      | "[a"
+  close     | "||x]"
+}
+
+test "wherever marks begin and end, help never cuts a word" (tokens: List<Token>) {
+  var source = "", depth = 0
+  for token in tokens {
+    if token == :close and depth == 0 { continue }
+    if token == :open { depth += 1 }
+    if token == :close { depth -= 1 }
+    source.add(token.source)
+  }
+
+  source.add("||x]".repeat(depth))
+  pieces = with_all_help(source).split_text(" [").list()
+  expect pieces.size == source.count("[") + 1
+
+  // What follows each piece of help has no more of the word before it.
+  var text = copy pieces[0]
+  for piece in pieces[1..] {
+    (_, some(after)) = piece.cut(']') else panic("the help isn't closed")
+    next = after.trim_chars(":")
+    expect next.is_empty() or next.starts_with(" ") or next.starts_with("\n")
+    text.add(after)
+  }
+
+  expect text == source.replace("[", "").replace("||x]", "")
+}
