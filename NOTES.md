@@ -22,3 +22,19 @@ SPEC.md leaves these to the program. Where there was a choice, it errs toward gi
 5. Meeting one sense of a spelling never counts as meeting another.
 6. The glossary has every entry that they have met so far, once, and no other.
 7. If I make a mistake in a mark, I'm told where, and no reader is printed.
+
+## Other rules that a user would notice
+- A word inside a phrase is counted and helped on its own, whether or not the phrase has help.
+- Case and accents tell entries apart, so a capitalized word needs its dictionary form written out,
+  as in `[Ama|ama|water]`. Whether an accent was typed as one character or two doesn't.
+- In help and the glossary, spaces and line breaks within a mark's part become one space, and those
+  around it are dropped. In the story they all stay, even just inside a mark's `[`.
+- A byte-order mark is dropped, and a last line break is added if it's missing. Line endings are kept.
+- A word ends at a space, an en dash or an em dash. Help goes before the punctuation that follows
+  it, but after an apostrophe or a single quote, which may be a glottal stop.
+- A title is just the story's first line, and may have marks.
+- An empty file is a lesson, and so is a story that's named a second time.
+- Each story's first mistake is reported. One after the lesson that `--lesson` names stops the run too.
+- The glossary has Latin words from a to z, ignoring case and the signs for tone, length and the
+  glottal stop, and then the syllabary in the order of its chart.
+- The glossary lists each other spelling that was marked for an entry, unless only its case differs.

@@ -1,0 +1,2 @@
+[[ᎣᏍᏓ||good] [ᏑᎾᎴᎢ||morning]||good morning]!
+[ᎠᎹ||water] [ᎠᏆᏚᎵᎭ|ᎤᏚᎵᎭ|wants]. [ᏩᏙ||thank you].

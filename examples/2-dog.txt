@@ -1,0 +1,1 @@
+[ᎩᏟ||dog] [ᎠᎹ||water] [ᎤᏚᎵᎭ||wants].

@@ -1,0 +1,1 @@
+[ᎠᎹ||salt] [ᎠᏆᏚᎵᎭ|ᎤᏚᎵᎭ|wants]. [ᏩᏙ||thank you].
