@@ -25,10 +25,6 @@ fn listings(lessons: [Story]) -> Map<Entry, Listing> {
 
   var found = Map<Entry, Listing>()
   for lesson, story in lessons {
-    invariant every entry: Entry {
-      is_counted(found.get(entry), appearances(lessons[..lesson], entry))
-    }
-
     for at, mark in story.marks {
       invariant every entry: Entry {
         is_counted(

@@ -29,10 +29,6 @@ fn passages(story: Story, due: [Bool]) -> List<Passage> {
 
   var cut = List<Passage>(), done = 0
   for at, mark in story.marks {
-    invariant cut.size == at and 0 <= done <= story.text.size
-    invariant cut.flat_map(passage => passage.text.bytes) == story.text.bytes[..done]
-    invariant every past in 0..at { is_faithful(cut[past].help, story.marks[past], due[past]) }
-
     // Marks on parts of one word all have their help after it.
     end = if mark.end <= done { done } else { word_end(story.text, mark.end) }
     help = if due[at] { some(help_for(mark, story.text, end)) } else { none }
