@@ -1,5 +1,7 @@
 // These tests run the real main on a simulated machine.
+import sim
 import server/scenarios { CommandResult, run_command, start_command, write_file }
+import ./model { Course, Few, Step }
 
 // Runs a test's commands on a machine that has a few stories.
 fn with_tool(scene: fn()) {
@@ -81,6 +83,28 @@ test "one lesson remembers those before it, and shows nothing of those after" wi
   })
 }
 
+test "the command prints what the model does, with or without --lesson" (
+  steps: List<Step>,
+  times: Few,
+  absence: Few,
+) with scenarios {
+  course = Course(steps, times, absence)
+  with_tool(() => {
+    var arguments = "--times {times} --absence {absence}"
+    for at, source in course.sources {
+      write_file("story{at}", source)
+      arguments.add(" story{at}")
+    }
+
+    last = course.sources.size
+    expect run_command(arguments) == CommandResult { stdout: course.booklet(1, last) }
+
+    number = Sim.below(last) + 1
+    expect run_command("{arguments} --lesson {number}")
+      == CommandResult { stdout: course.booklet(number, number) }
+  })
+}
+
 test "a lesson that isn't there is refused" with scenarios {
   with_tool(() => {
     expect run_command("--lesson 3 water salt") == CommandResult {
@@ -105,6 +129,13 @@ test "each story's mistake is reported, and nothing is printed" with scenarios {
       exit_code: 1,
       stderr: "unclosed:2:4: this mark is never closed with ]\nunglossed:1:1: this mark has no gloss\n",
     }
+  })
+}
+
+test "a mistake after the chosen lesson stops the run too" with scenarios {
+  with_tool(() => {
+    expect run_command("--lesson 1 water unglossed")
+      == CommandResult { exit_code: 1, stderr: "unglossed:1:1: this mark has no gloss\n" }
   })
 }
 
