@@ -93,8 +93,13 @@ fn cross_references(lessons: [Story]) -> List<Line> {
 fn sort_key(headword: Str) -> Text {
   var key = ""
   for c in unicode.fold_simple(unicode.nfd(headword)).chars {
-    if c == ' ' or unicode.category(c) is :lowercase_letter | :uppercase_letter { key.push_char(c) }
+    if c == ' ' or is_sorted_letter(c) { key.push_char(c) }
   }
 
   key
+}
+
+// Unicode counts two signs for the glottal stop as letters with case. Their capitals fold to these.
+fn is_sorted_letter(c: Char) -> Bool {
+  unicode.category(c) is :lowercase_letter | :uppercase_letter and c is not 'ɂ' | 'ꞌ'
 }
