@@ -8,8 +8,17 @@ pub type Entry { form: Text, gloss: Text }
 // An accented letter looks the same whether a keyboard sends it as one character or two, so that
 // makes no difference. Every difference that a teacher can see does, including case.
 pub fn Entry.new(form: Str, gloss: Str) -> Entry {
+  claim result.stands_for(form, gloss)
+
   Entry { form: unicode.nfc(form), gloss: unicode.nfc(gloss) }
 }
+
+pub spec fn Entry.stands_for(self, form: [u8], gloss: [u8]) -> Bool {
+  @form == unicode.nfc_spec(form) and @gloss == unicode.nfc_spec(gloss)
+}
+
+// Whether two texts differ at most in how their accents were typed.
+pub spec fn look_alike(a: [u8], b: [u8]) -> Bool { unicode.nfc_spec(a) == unicode.nfc_spec(b) }
 
 expect Entry("ᎠᎹ", "water") != Entry("ᎠᎹ", "salt")
 expect Entry("ᎠᎹ", "water") != Entry("ama", "water")

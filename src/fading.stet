@@ -1,5 +1,5 @@
 // Decides which marks have help.
-import ./entries { Entry }
+import ./entries { Entry, look_alike }
 import ./stories { Mark, Story }
 
 pub type Count = Int where it >= 1
@@ -122,4 +122,21 @@ pub proof fn nobody_is_left_guessing(lessons: [Story], pace: Pace, lesson: Size,
 
 spec fn lacks(story: Story, entry: Entry) -> Bool {
   every mark in story.marks { mark.entry != entry }
+}
+
+// The same, in terms of what the teacher wrote: however often a spelling has been met, a gloss
+// that's new has help.
+pub proof fn a_new_sense_has_help(lessons: [Story], pace: Pace, lesson: Size, at: Size) {
+  require lesson < lessons.size and at < lessons[lesson].marks.size
+
+  spec gloss = lessons[lesson].marks[at].gloss
+
+  require every mark in lessons[lesson].marks[..at] { not look_alike(mark.gloss, gloss) }
+  require every story in lessons[..lesson] {
+    every mark in story.marks { not look_alike(mark.gloss, gloss) }
+  }
+
+  claim if plan(lessons, pace) returns help { help[lesson][at] }
+
+  nobody_is_left_guessing(lessons, pace, lesson, at)
 }

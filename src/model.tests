@@ -165,3 +165,8 @@ pub fn Course.booklet(self, first: Int, last: Int) -> Text {
   met = @meetings.filter(meeting => meeting.lesson <= last)
   "{booklet}{heading("Glossary through lesson {last}")}{glossary(met)}"
 }
+
+// Returns the text as a teacher writes it in a story.
+pub fn escaped(text: Str) -> Text {
+  text.replace(`\`, `\\`).replace("[", `\[`).replace("]", `\]`).replace("|", `\|`)
+}

@@ -1,3 +1,4 @@
+import ./model { escaped }
 import ./stories
 
 fn with_all_help(source: Str) -> Text {
@@ -37,8 +38,7 @@ test "signs for tone, length and the glottal stop stay in their word" {
 
 test "without help, a reader is its story" (a: Text, b: Text) {
   words = "{a}ᎠᎹ{b}"
-  mark = stories.parse("[ᎠᎹ||water]").marks[0]
-  story = Story { text: words, marks: [Mark { ..mark, start: a.size, end: a.size + mark.end }] }
+  story = stories.parse("\u{feff}{escaped(a)}[ᎠᎹ||water]{escaped(b)}")
   expect with_help(story, [false]) == words
 }
 

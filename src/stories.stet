@@ -1,10 +1,22 @@
 // Reads a story, in which a mark is written [words|dictionary form|gloss].
 import scan
 import unicode
-import ./entries { Entry }
+import ./entries { Entry, look_alike }
 
 // `start` and `end` are byte offsets in the story's text.
-pub data Mark { start: Size, end: Size, form: Text, gloss: Text, entry: Entry }
+pub type Mark {
+  pub readonly start: Size,
+  pub readonly end: Size,
+  pub readonly form: Text,
+  pub readonly gloss: Text,
+  pub readonly entry: Entry,
+}
+  claim @entry.stands_for(@form, @gloss)
+
+// Two senses of a spelling are never one entry, and one sense is never two.
+pub proof fn entries_are_senses(a: Mark, b: Mark) {
+  claim (a.entry == b.entry) == (look_alike(a.form, b.form) and look_alike(a.gloss, b.gloss))
+}
 
 // Returns the words that the mark covers in its story's text, on one line.
 pub fn Mark.words(self, text: Str) -> Text { single_spaced(text[@start..@end]) }

@@ -1,4 +1,5 @@
 import tasks
+import ./model { escaped }
 
 // Lists each mark as "words/form/gloss".
 fn marks_in(source: Str) -> List<Text> {
@@ -59,10 +60,6 @@ test "each mistake is named, with its place" {
   }
 
   panic("the mistake was accepted")
-}
-
-fn escaped(text: Str) -> Text {
-  text.replace(`\`, `\\`).replace("[", `\[`).replace("]", `\]`).replace("|", `\|`)
 }
 
 test "any text comes back exactly, outside a mark or inside one" (a: Text, b: Text, c: Text) {
