@@ -1,7 +1,7 @@
 // Reads a story, in which a mark is written [words|dictionary form|gloss].
 import scan
-import unicode
 import ./entries { Entry, look_alike }
+import ./spacing { single_spaced }
 
 // `start` and `end` are byte offsets in the story's text.
 pub type Mark {
@@ -79,14 +79,12 @@ fn finish_mark(edit input: scan.Scanner, open: OpenMark, text: Str) -> Mark {
   }
 
   // Spaces around the words stay in the story, but aren't part of the mark.
-  (padding, rest) = unicode.split_prefix_where(text[open.start..], c => c.is_space())
-  words = unicode.trim(rest)
-  if words.is_empty() { fail mistake(input, open.bracket, :no_words) }
+  words = text[open.start..]
+  (start, end) = spacing.bounds(words) else fail mistake(input, open.bracket, :no_words)
   if gloss.is_empty() { fail mistake(input, open.bracket, :no_gloss) }
 
-  start = open.start + padding.size
   form = if given_form.is_empty() { single_spaced(words) } else { given_form }
-  Mark { start, end: start + words.size, entry: Entry(form, gloss), form, gloss }
+  Mark { start: open.start + start, end: open.start + end, entry: Entry(form, gloss), form, gloss }
 }
 
 // Says what's wrong when a dictionary form or a gloss ends with something that it shouldn't.
@@ -113,8 +111,6 @@ fn read_plain(edit input: scan.Scanner) -> Text {
     plain.push_char(input.next() else panic("a byte was just seen"))
   }
 }
-
-fn single_spaced(words: Str) -> Text { unicode.words(words).join(" ") }
 
 fn mistake(input: scan.Scanner, at: Size, problem: Problem) -> Mistake {
   position = scan.position(input.text, at)
