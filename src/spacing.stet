@@ -3,6 +3,7 @@
 // Returns the words with one space between each two, and none around them.
 pub fn single_spaced(words: Str) -> Text {
   claim utf8_chars(result) == on_one_line(utf8_chars(words))
+  claim result.is_empty() == (on_one_line(utf8_chars(words)).size == 0)
 
   var line = "", is_after_space = false
   spec var done = List<Int>()

@@ -1,6 +1,9 @@
 // Reads a story, in which a mark is written [words|dictionary form|gloss].
+part proofs/stories
+
 import scan
 import ./entries { Entry, look_alike }
+import ./markup { Part, Reading, Written, meaning, read_on, tidied, with_plain }
 import ./spacing { single_spaced }
 
 // `start` and `end` are byte offsets in the story's text.
@@ -42,19 +45,37 @@ pub data Mistake { problem: Problem, line: Int, column: Int }
 // A mark whose [ has been read. `bracket` is an offset in the source, and `start` one in the text.
 type OpenMark { bracket: Size, start: Size }
 
-const markup = ascii_set(`[]|\`)
+const signs = ascii_set(`[]|\`)
 
 pub fn parse(source: Str) -> Story {
+  // A story is refused if it has a mistake, and not otherwise.
+  claim succeeds == (meaning(source) is not none)
+
+  // The text is the source without its markup, and each mark that was written is read as written.
+  claim if succeeds and meaning(source) is some(meant) {
+    result.text == meant.text and are_as_written(result.marks, meant.marks)
+  }
+
   var input = scan.new(source.trim_prefix("\u{feff}"))
   var text = "", marks = List<Mark>(), open_marks = List<OpenMark>()
+  spec var written = List<Written>()
   loop {
+    invariant meaning(source) == read_on(in_story(text, written, open_marks), input.rest)
+    invariant are_as_written(marks, written)
+    invariant every open in open_marks { open.start <= text.size }
+
     text.add(read_plain(edit input))
+    prove meaning(source) == read_on(in_story(text, written, open_marks), input.rest)
     at = input.offset()
     if input.eat("[") {
       open_marks.push(OpenMark { bracket: at, start: text.size })
     } else if input.eat("|") {
       open = open_marks.pop() else fail mistake(input, at, :bar_outside)
-      marks.push(finish_mark(edit input, open, text))
+      spec so_far = in_story(text, written, open_marks)
+      prove meaning(source) == read_on(at_form(so_far, open.start, text[open.start..]), input.rest)
+      (mark, parts) = finish_mark(edit input, open, text[open.start..])
+      marks.push(mark)
+      spec written = written + [parts]
     } else if input.eat("]") {
       open = open_marks.pop() else fail mistake(input, at, :never_opened)
       fail mistake(input, open.bracket, :too_few_parts)
@@ -65,26 +86,57 @@ pub fn parse(source: Str) -> Story {
   }
 }
 
-// Reads the rest of a mark after its first |. `text` is the story so far, which ends with the
-// mark's words.
-fn finish_mark(edit input: scan.Scanner, open: OpenMark, text: Str) -> Mark {
-  given_form = single_spaced(read_plain(edit input))
+spec fn are_as_written(marks: [Mark], written: [Written]) -> Bool {
+  marks.size == written.size and every at, mark in marks { is_as_written(mark, written[at]) }
+}
+
+// The mark covers its words less the spaces around them, and has its own gloss and form. If it was
+// given no form, that's its words.
+spec fn is_as_written(mark: Mark, written: Written) -> Bool {
+  form = if tidied(written.form).size > 0 { written.form } else { written.words }
+  spacing.are_bounds(written.words, mark.start - written.start, mark.end - written.start)
+    and utf8_chars(mark.form) == tidied(form)
+    and utf8_chars(mark.gloss) == tidied(written.gloss)
+}
+
+// Reads the rest of a mark after its first |. `words` is the story's text since its [.
+fn finish_mark(edit input: scan.Scanner, open: OpenMark, words: Str) -> (Mark, ProofOnly<Written>) {
+  claim if succeeds { is_as_written(result.0, result.1) }
+  claim every so_far: Reading {
+    read_on(at_form(so_far, open.start, words), (old input).rest)
+      == if succeeds { read_on(with_mark(so_far, result.1), input.rest) } else { none }
+  }
+
+  written_form = read_plain(edit input)
   if not input.eat("|") {
     fail mistake(input, open.bracket, misplaced(input.peek_byte()))
   }
 
-  gloss = single_spaced(read_plain(edit input))
+  spec half = Written { start: open.start, words, form: written_form, gloss: [] }
+  prove every so_far: Reading {
+    read_on(at_form(so_far, open.start, words), (old input).rest)
+      == read_on(in_mark(so_far, :gloss, half), input.rest)
+  }
+
+  written_gloss = read_plain(edit input)
+  spec written = Written { ..half, gloss: written_gloss }
+  prove every so_far: Reading {
+    read_on(at_form(so_far, open.start, words), (old input).rest)
+      == read_on(in_mark(so_far, :gloss, written), input.rest)
+  }
+
   if not input.eat("]") {
     fail mistake(input, open.bracket, misplaced(input.peek_byte()))
   }
 
   // Spaces around the words stay in the story, but aren't part of the mark.
-  words = text[open.start..]
-  (start, end) = spacing.bounds(words) else fail mistake(input, open.bracket, :no_words)
+  (from, to) = spacing.bounds(words) else fail mistake(input, open.bracket, :no_words)
+  (given_form, gloss) = (single_spaced(written_form), single_spaced(written_gloss))
   if gloss.is_empty() { fail mistake(input, open.bracket, :no_gloss) }
 
+  (start, end) = (open.start + from, open.start + to)
   form = if given_form.is_empty() { single_spaced(words) } else { given_form }
-  Mark { start: open.start + start, end: open.start + end, entry: Entry(form, gloss), form, gloss }
+  (Mark { start, end, entry: Entry(form, gloss), form, gloss }, proof_only(written))
 }
 
 // Says what's wrong when a dictionary form or a gloss ends with something that it shouldn't.
@@ -99,12 +151,30 @@ fn misplaced(next: u8?) -> Problem {
 
 // Reads up to the next [, ] or | that isn't escaped, or else to the end.
 fn read_plain(edit input: scan.Scanner) -> Text {
+  claim if succeeds { input.rest.size == 0 or input.rest[0] is '[' | ']' | '|' }
+  claim every so_far: Reading {
+    read_on(so_far, (old input).rest)
+      == if succeeds { read_on(with_plain(so_far, result), input.rest) } else { none }
+  }
+
   var plain = ""
   loop {
-    plain.add(input.eat_until_one_of(markup))
+    invariant every so_far: Reading {
+      read_on(so_far, (old input).rest) == read_on(with_plain(so_far, plain), input.rest)
+    }
+
+    spec before = input.rest
+    run = input.eat_until_one_of(signs)
+    prove every so_far: Reading {
+      read_on(so_far, (old input).rest) == read_on(with_plain(so_far, plain + run), input.rest)
+    } by {
+      reads_a_run(with_plain(so_far, plain), before, run.size)
+    }
+
+    plain.add(run)
     at = input.offset()
     if not input.eat(`\`) { return plain }
-    if not (input.peek_byte() is some(byte) and markup.has(byte)) {
+    if not (input.peek_byte() is some(byte) and signs.has(byte)) {
       fail mistake(input, at, :bad_escape)
     }
 

@@ -72,7 +72,7 @@ const sample = "[[osda||good] [sunalei|sunalei|morning]||good morning], [ama||wa
 
 test "leaving out any one bracket or bar is noticed" {
   for at, byte in sample.bytes {
-    if markup.has(byte) {
+    if signs.has(byte) {
       expect parse("{sample[..at]}{sample[at + 1..]}") fails Mistake { .. }
     }
   }
