@@ -72,7 +72,7 @@ fn visible_end(words: Str, at: Size) -> Size? {
 }
 
 // Whether a character that isn't a space starts at this byte.
-spec fn is_visible(words: [u8], at: Int) -> Bool {
+pub spec fn is_visible(words: [u8], at: Int) -> Bool {
   0 <= at < words.size and utf8_whole(words, at) and not is_space(utf8_point(words, at))
 }
 

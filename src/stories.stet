@@ -26,7 +26,9 @@ pub fn Mark.words(self, text: Str) -> Text { single_spaced(text[@start..@end]) }
 
 // `text` is the story without its markup. The marks are in the order in which they end, so a phrase
 // comes after the words inside it.
-pub data Story { text: Text, marks: List<Mark> }
+pub type Story { pub readonly text: Text, pub readonly marks: List<Mark> }
+  claim every mark in @marks { mark.start < mark.end <= @text.size }
+  claim every at in 1..@marks.size { @marks[at - 1].end <= @marks[at].end }
 
 pub table Problem | message: Str {
   never_closed    | "this mark is never closed with ]"
@@ -53,7 +55,9 @@ pub fn parse(source: Str) -> Story {
 
   // The text is the source without its markup, and each mark that was written is read as written.
   claim if succeeds and meaning(source) is some(meant) {
-    result.text == meant.text and are_as_written(result.marks, meant.marks)
+    result.text == meant.text
+      and are_as_written(result.marks, meant.marks)
+      and every mark in meant.marks { appears_at(result.text, mark.words, mark.start) }
   }
 
   var input = scan.new(source.trim_prefix("\u{feff}"))
@@ -63,6 +67,9 @@ pub fn parse(source: Str) -> Story {
     invariant meaning(source) == read_on(in_story(text, written, open_marks), input.rest)
     invariant are_as_written(marks, written)
     invariant every open in open_marks { open.start <= text.size }
+    invariant every mark in written { appears_at(text, mark.words, mark.start) }
+    invariant every mark in marks { mark.start < mark.end <= text.size }
+    invariant every at in 1..marks.size { marks[at - 1].end <= marks[at].end }
 
     text.add(read_plain(edit input))
     prove meaning(source) == read_on(in_story(text, written, open_marks), input.rest)
@@ -74,6 +81,10 @@ pub fn parse(source: Str) -> Story {
       spec so_far = in_story(text, written, open_marks)
       prove meaning(source) == read_on(at_form(so_far, open.start, text[open.start..]), input.rest)
       (mark, parts) = finish_mark(edit input, open, text[open.start..])
+      prove if marks.size > 0 { marks[marks.size - 1].end <= mark.end } by {
+        ends_no_sooner(text, marks[marks.size - 1], written[marks.size - 1], mark, parts)
+      }
+
       marks.push(mark)
       spec written = written + [parts]
     } else if input.eat("]") {
@@ -102,6 +113,7 @@ spec fn is_as_written(mark: Mark, written: Written) -> Bool {
 // Reads the rest of a mark after its first |. `words` is the story's text since its [.
 fn finish_mark(edit input: scan.Scanner, open: OpenMark, words: Str) -> (Mark, ProofOnly<Written>) {
   claim if succeeds { is_as_written(result.0, result.1) }
+  claim if succeeds { result.1.start == open.start and result.1.words == words }
   claim every so_far: Reading {
     read_on(at_form(so_far, open.start, words), (old input).rest)
       == if succeeds { read_on(with_mark(so_far, result.1), input.rest) } else { none }

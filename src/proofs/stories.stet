@@ -27,3 +27,22 @@ proof fn reads_a_run(so_far: Reading, rest: [u8], size: Int) {
     reads_a_run(with_plain(so_far, [rest[0]]), rest[1..], size - 1)
   }
 }
+
+// A mark whose words reach the end of the text so far takes in the last visible character.
+proof fn ends_no_sooner(text: Str, earlier: Mark, was: Written, mark: Mark, written: Written) {
+  require is_as_written(earlier, was), appears_at(text, was.words, was.start)
+  require is_as_written(mark, written), 0 <= written.start <= text.size
+  require written.words == text.bytes[written.start..]
+  claim earlier.end <= mark.end
+
+  prove every last in 0..was.words.size {
+    if spacing.is_visible(was.words, last) {
+      was.start + last + utf8_width(was.words[last]) <= mark.end
+    }
+  } by {
+    spec at = was.start + last
+    prove spacing.is_visible(text, at)
+    prove if at >= written.start { spacing.is_visible(written.words, at - written.start) }
+    prove at < mark.end
+  }
+}
