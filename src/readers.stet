@@ -1,6 +1,6 @@
 // Sets help into a story's text.
-import unicode
 import ./stories { Mark, Story }
+import ./boundaries { is_one_word, is_word_start, word_end }
 
 // Returns the story with help beside the marks for which `due` is true.
 pub fn with_help(story: Story, due: [Bool]) -> Text {
@@ -61,32 +61,10 @@ Help is Shown {
 // `at` is where in the text the help will go.
 fn help_for(mark: Mark, text: Str, at: Size) -> Help {
   words = mark.words(text)
-  is_whole_word =
-    at == mark.end and is_word_start(text, mark.start) and not words.chars.any(is_word_break)
+  is_whole_word = at == mark.end and is_word_start(text, mark.start) and is_one_word(words)
   Help {
     words: if is_whole_word { none } else { words },
     form: if words == mark.form { none } else { mark.form },
     gloss: mark.gloss,
   }
-}
-
-// Returns the end of the word that reaches `at`, before any punctuation that follows it. Latin
-// spellings use colons, question marks, apostrophes and digits inside words, so only a space or a
-// dash is sure to end one.
-fn word_end(text: Str, at: Size) -> Size {
-  (tail, _) = unicode.split_prefix_where(text[at..], c => not is_word_break(c))
-  (letters, _) = unicode.split_suffix_where(tail, is_outer_punctuation)
-  at + letters.size
-}
-
-fn is_word_start(text: Str, at: Size) -> Bool {
-  (before, _) = unicode.split_suffix_where(text[..at], is_outer_punctuation)
-  before.is_empty() or not unicode.split_suffix_where(before, is_word_break).1.is_empty()
-}
-
-fn is_word_break(c: Char) -> Bool { c.is_space() or c is '—' | '–' }
-
-// An apostrophe isn't here, since it may be a glottal stop.
-fn is_outer_punctuation(c: Char) -> Bool {
-  c is '.' | ',' | ';' | ':' | '!' | '?' | '…' | '"' | '“' | '”' | '«' | '»' | '(' | ')'
 }

@@ -42,7 +42,7 @@ pub spec fn on_one_line(chars: [Int]) -> [Int] {
 
 spec fn ends_with_space(chars: [Int]) -> Bool { chars.last() is some(last) and is_space(last) }
 
-spec fn is_space(code: Int) -> Bool {
+pub spec fn is_space(code: Int) -> Bool {
   0 <= code < 0x11_0000 and Char.of(u32(code)) is some(c) and c.is_space()
 }
 

@@ -1,0 +1,131 @@
+// Finds where words start and end. Positions are byte offsets.
+part proofs/boundaries
+
+import ./spacing
+
+// Returns the end of the word that reaches `at`, before any punctuation that follows it. Latin
+// spellings use colons, question marks, apostrophes and digits inside words, so only a space or a
+// dash is sure to end one.
+pub fn word_end(text: Str, at: Size) -> Size {
+  require text.is_boundary(at)
+  claim result == first_end_from(text, at)
+
+  var end = at
+  for next in at..text.size {
+    invariant text.is_boundary(end) and first_end_from(text, at) == first_end_from(text, end)
+    invariant every between in end..next { kind_at(text, between) is :punctuation | :continuation }
+    invariant every between in next..end { kind_at(text, between) is :continuation }
+
+    (c, size) = text.bytes.decode_char(next) else continue
+    proof whole_character(text, next)
+    proof skips_punctuation(text, end, next)
+    proof starts_a_character(text, end)
+    if is_word_break(c) { return end }
+    if not is_outer_punctuation(c) {
+      proof passes_letter(text, end, next)
+      end = next + size
+    }
+  }
+
+  proof skips_punctuation(text, end, text.size)
+  proof starts_a_character(text, end)
+  end
+}
+
+pub fn is_word_start(text: Str, at: Size) -> Bool {
+  require at <= text.size
+  claim result == not has_letter_before(text, at)
+
+  for previous in reverse 0..at {
+    invariant has_letter_before(text, at) == has_letter_before(text, previous)
+
+    (c, _) = text.bytes.decode_char(previous) else continue
+    if not is_outer_punctuation(c) { return is_word_break(c) }
+  }
+
+  true
+}
+
+pub fn is_one_word(text: Str) -> Bool {
+  claim result == has_no_break(utf8_chars(text))
+
+  not text.char_list().any(is_word_break)
+}
+
+fn is_word_break(c: Char) -> Bool {
+  claim result == (kind_of(Int(c)) == :word_break)
+
+  c.is_space() or c is '—' | '–'
+}
+
+// An apostrophe isn't here, since it may be a glottal stop.
+fn is_outer_punctuation(c: Char) -> Bool {
+  c is '.' | ',' | ';' | ':' | '!' | '?' | '…' | '"' | '“' | '”' | '«' | '»' | '(' | ')'
+}
+
+// What starts at a byte. A `continuation` is the middle of a character.
+type Kind = letter | punctuation | word_break | continuation
+
+spec fn kind_of(code: Int) -> Kind {
+  if spacing.is_space(code) or code == '—' or code == '–' { return :word_break }
+  punctuation: List<Int> = ['.', ',', ';', ':', '!', '?', '…', '"', '“', '”', '«', '»', '(', ')']
+  if punctuation.has(code) { :punctuation } else { :letter }
+}
+
+spec fn kind_at(text: [u8], at: Int) -> Kind {
+  if not (0 <= at < text.size) { return :word_break }
+  if utf8_whole(text, at) { kind_of(utf8_point(text, at)) } else { :continuation }
+}
+
+pub spec fn has_no_break(chars: [Int]) -> Bool {
+  every c in chars { kind_of(c) != :word_break }
+}
+
+// Whether a letter comes before the next break.
+spec fn has_letter_after(text: [u8], at: Int) -> Bool {
+  decreases text.size - at
+
+  match kind_at(text, at) {
+    :letter => true
+    :word_break => false
+    :punctuation | :continuation => has_letter_after(text, at + 1)
+  }
+}
+
+// Whether a letter has come since the last break.
+pub spec fn has_letter_before(text: [u8], at: Int) -> Bool {
+  decreases at
+
+  match kind_at(text, at - 1) {
+    :letter => true
+    :word_break => false
+    :punctuation | :continuation => has_letter_before(text, at - 1)
+  }
+}
+
+// Whether something can be put here without cutting a word or a character.
+pub spec fn is_word_end(text: [u8], at: Int) -> Bool {
+  kind_at(text, at) != :continuation and not has_letter_after(text, at)
+}
+
+pub spec fn first_end_from(text: [u8], at: Int) -> Int {
+  decreases text.size - at
+  claim at <= result <= max(at, text.size) and is_word_end(text, result)
+  claim every sooner in at..result { not is_word_end(text, sooner) }
+
+  if is_word_end(text, at) { at } else { first_end_from(text, at + 1) }
+}
+
+// What must never happen, whatever counts as punctuation: a word is taken to end just before a
+// syllable, a Latin letter, a digit, an accent or an apostrophe.
+pub proof fn no_word_ends_before_a_letter(text: Str, at: Size) {
+  require at < text.size and utf8_whole(text, at) and is_word_end(text, at)
+
+  spec next = utf8_point(text, at)
+  claim not ('Ꭰ' <= next <= 'ᏽ' or 'ꭰ' <= next <= 'ꮿ')
+  claim not ('a' <= next <= 'z'
+    or 'A' <= next <= 'Z'
+    or '0' <= next <= '9'
+    or 'À' <= next <= '\u{36f}')
+  claim next != '\'' and next != '’'
+}

@@ -1,0 +1,40 @@
+part of boundaries
+
+proof fn starts_a_character(text: Str, at: Int) {
+  require text.is_boundary(at)
+  claim kind_at(text, at) != :continuation
+
+  utf8_chars_cut(text, at)
+  if at < text.size { utf8_rest(text.bytes[at..]) }
+}
+
+proof fn whole_character(text: Str, at: Int) {
+  require 0 <= at < text.size, utf8_whole(text, at)
+  claim text.is_boundary(at + utf8_width(text[at]))
+  claim every inside in at + 1..at + utf8_width(text[at]) { kind_at(text, inside) is :continuation }
+
+  utf8_chars_cut(text, at)
+  utf8_rest(text.bytes[at..])
+}
+
+proof fn skips_punctuation(text: Str, from: Int, to: Int) {
+  require from <= to, every at in from..to { kind_at(text, at) is :punctuation | :continuation }
+  decreases to - from
+  claim every at in from..=to { has_letter_after(text, at) == has_letter_after(text, to) }
+
+  if from < to { skips_punctuation(text, from + 1, to) }
+}
+
+// No word ends in the punctuation before a letter, or inside that letter.
+proof fn passes_letter(text: Str, from: Int, letter: Int) {
+  require 0 <= from <= letter < text.size, kind_at(text, letter) is :letter
+  require every at in from..letter { kind_at(text, at) is :punctuation | :continuation }
+
+  spec after = letter + utf8_width(text[letter])
+  claim first_end_from(text, from) == first_end_from(text, after)
+
+  whole_character(text, letter)
+  skips_punctuation(text, from, letter)
+  prove every at in from..after { not is_word_end(text, at) }
+  prove first_end_from(text, from) >= after
+}
