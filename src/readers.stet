@@ -1,16 +1,84 @@
 // Sets help into a story's text.
+import ./boundaries {
+  first_end_from, has_letter_before, has_no_break, is_one_word, is_word_start, word_end,
+}
 import ./stories { Mark, Story }
-import ./boundaries { is_one_word, is_word_start, word_end }
 
 // Returns the story with help beside the marks for which `due` is true.
 pub fn with_help(story: Story, due: [Bool]) -> Text {
+  require due.size == story.marks.size
+  claim result == reader_for(story, due)
+
   var reader = ""
-  for passage in passages(story, due) {
+  for at, passage in passages(story, due) {
+    invariant reader == range_list(0, at).flat_map(past => printed(story, due, past))
+
     reader.add(passage.text)
     if passage.help is some(help) { reader.add(" {help}") }
   }
 
   reader
+}
+
+// A reader is its story in stretches, each but the last followed by its mark's help if that's due.
+pub spec fn reader_for(story: Story, due: [Bool]) -> [u8] {
+  range_list(0, story.marks.size + 1).flat_map(at => printed(story, due, at))
+}
+
+spec fn printed(story: Story, due: [Bool], at: Int) -> [u8] {
+  if 0 <= at < story.marks.size and due.get(at) == true {
+    stretch(story, at) + " " + wording(story.marks[at], story.text)
+  } else {
+    stretch(story, at)
+  }
+}
+
+// The story's text from where the last mark's help goes to where this one's does.
+spec fn stretch(story: Story, at: Int) -> [u8] {
+  (from, to) = (cut_after(story, at - 1), cut_after(story, at))
+  if from <= to { story.text.bytes[from..to] } else { [] }
+}
+
+// A mark's help goes at the first place after its words where a word ends.
+spec fn cut_after(story: Story, at: Int) -> Int {
+  claim 0 <= result <= story.text.size
+
+  if at < 0 { return 0 }
+  mark = story.marks.get(at) else return story.text.size
+  first_end_from(story.text, mark.end)
+}
+
+spec fn wording(mark: Mark, text: [u8]) -> [u8] {
+  words = mark.spelling(text)
+  covered: [u8] = if is_whole_word(mark, text) { "" } else { words + " = " }
+  form: [u8] = if words == mark.form { "" } else { mark.form.bytes + ": " }
+  "[".bytes + covered + form + mark.gloss.bytes + "]"
+}
+
+spec fn is_whole_word(mark: Mark, text: [u8]) -> Bool {
+  not has_letter_before(text, mark.start)
+    and has_no_break(utf8_chars(mark.spelling(text)))
+    and boundaries.is_word_end(text, mark.end)
+}
+
+// What must never happen: some of the story is left out, repeated or moved, or help cuts a word.
+pub proof fn the_story_is_whole(story: Story) {
+  claim range_list(0, story.marks.size + 1).flat_map(at => stretch(story, at)) == story.text.bytes
+  claim every at in 0..story.marks.size { boundaries.is_word_end(story.text, cut_after(story, at)) }
+
+  stretches_add_up(story, story.marks.size + 1)
+}
+
+proof fn stretches_add_up(story: Story, count: Int) {
+  require 0 <= count <= story.marks.size + 1
+  decreases count
+  claim range_list(0, count).flat_map(at => stretch(story, at))
+    == story.text.bytes[..cut_after(story, count - 1)]
+
+  if count > 0 {
+    stretches_add_up(story, count - 1)
+    prove cut_after(story, count - 2) <= cut_after(story, count - 1)
+  }
 }
 
 // A stretch of the story, and the help that follows it.
@@ -22,15 +90,19 @@ fn passages(story: Story, due: [Bool]) -> List<Passage> {
 
   // Nothing in the story is lost, added or changed.
   claim result.flat_map(passage => passage.text.bytes) == story.text.bytes
+  claim every at, passage in result { passage.text == stretch(story, at) }
 
   // There's help for the marks that are due and nothing else, and it has that mark's own gloss.
   claim result.size == story.marks.size + 1 and result[story.marks.size].help is none
-  claim every at, mark in story.marks { is_faithful(result[at].help, mark, due[at]) }
+  claim every at, mark in story.marks { is_faithful(result[at].help, mark, story.text, due[at]) }
 
   var cut = List<Passage>(), done = 0
   for at, mark in story.marks {
+    invariant done == cut_after(story, at - 1)
+
     // Marks on parts of one word all have their help after it.
     end = if mark.end <= done { done } else { word_end(story.text, mark.end) }
+    prove end == cut_after(story, at)
     help = if due[at] { some(help_for(mark, story.text, end)) } else { none }
     cut.push(Passage { text: story.text[done..end], help })
     done = end
@@ -40,9 +112,17 @@ fn passages(story: Story, due: [Bool]) -> List<Passage> {
   cut
 }
 
-spec fn is_faithful(help: Help?, mark: Mark, is_due: Bool) -> Bool {
+spec fn is_faithful(help: Help?, mark: Mark, text: [u8], is_due: Bool) -> Bool {
   given = help else return not is_due
-  is_due and given.gloss == mark.gloss and (given.form is none or given.form == mark.form)
+  words = mark.spelling(text)
+  is_due
+    and given.gloss == mark.gloss
+    and (if words == mark.form { given.form is none } else { given.form == mark.form })
+    and if is_whole_word(mark, text) {
+      given.words is none
+    } else {
+      given.words is some(named) and named == words
+    }
 }
 
 // `words` is given unless the help is for just the word before it, and `form` unless it's the same
@@ -60,10 +140,12 @@ Help is Shown {
 
 // `at` is where in the text the help will go.
 fn help_for(mark: Mark, text: Str, at: Size) -> Help {
+  claim if at == first_end_from(text, mark.end) { is_faithful(result, mark, text, true) }
+
   words = mark.words(text)
-  is_whole_word = at == mark.end and is_word_start(text, mark.start) and is_one_word(words)
+  is_alone = at == mark.end and is_word_start(text, mark.start) and is_one_word(words)
   Help {
-    words: if is_whole_word { none } else { words },
+    words: if is_alone { none } else { words },
     form: if words == mark.form { none } else { mark.form },
     gloss: mark.gloss,
   }

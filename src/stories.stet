@@ -2,6 +2,7 @@
 part proofs/stories
 
 import scan
+import unicode
 import ./entries { Entry, look_alike }
 import ./markup { Part, Reading, Written, meaning, read_on, tidied, with_plain }
 import ./spacing { single_spaced }
@@ -22,7 +23,17 @@ pub proof fn entries_are_senses(a: Mark, b: Mark) {
 }
 
 // Returns the words that the mark covers in its story's text, on one line.
-pub fn Mark.words(self, text: Str) -> Text { single_spaced(text[@start..@end]) }
+pub fn Mark.words(self, text: Str) -> Text {
+  claim result == @spelling(text)
+
+  words = single_spaced(text[@start..@end])
+  proof unicode.utf8_round_trips_text(words)
+  words
+}
+
+pub spec fn Mark.spelling(self, text: [u8]) -> [u8] {
+  if @start <= @end <= text.size { unicode.utf8_of_chars(tidied(text[@start..@end])) } else { [] }
+}
 
 // `text` is the story without its markup. The marks are in the order in which they end, so a phrase
 // comes after the words inside it.
