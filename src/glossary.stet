@@ -1,7 +1,7 @@
 // Lists the entries that learners have met.
 import unicode
 import ./entries { Entry }
-import ./stories { Story }
+import ./stories { Mark, Story }
 
 // An entry as it was typed when it first appeared. Lessons count from 0.
 data Listing { form: Text, gloss: Text, first_lesson: Size, times: Size }
@@ -11,20 +11,75 @@ type Line { headword: Text, gloss: Text, text: Text }
 
 // Returns a line for each entry, and one for each of its other spellings, in dictionary order.
 pub fn of(lessons: [Story]) -> Text {
-  var lines = List<Line>()
-  for _, listing in listings(lessons) { lines.push(entry_line(listing)) }
+  var lines = entry_lines(lessons)
   lines.append(cross_references(lessons))
 
   keyed = lines.map(line => (sort_key(line.headword), line.headword, line.gloss, line.text))
   keyed.sorted().map(((_, _, _, text)) => "{text}\n").join("")
 }
 
+// A mark, with its lesson and its story's text.
+spec data Meeting { mark: Mark, lesson: Int, text: Text }
+
+spec fn meetings(lessons: [Story]) -> [Meeting] {
+  story = lessons.last() else return []
+  lesson = lessons.size - 1
+  meetings(lessons[..lesson]) + story.marks.map(mark => Meeting { mark, lesson, text: story.text })
+}
+
+spec fn times_met(met: [Meeting], entry: Entry) -> Int {
+  met.count(meeting => meeting.mark.entry == entry)
+}
+
+// Each entry's first meeting.
+spec fn introductions(met: [Meeting]) -> [Meeting] {
+  // What must never happen: an entry is left out, is there twice, or is there without being met.
+  claim every entry: Entry { times_met(result, entry) == min(times_met(met, entry), 1) }
+
+  last = met.last() else return []
+  earlier = met[..met.size - 1]
+  if times_met(earlier, last.mark.entry) > 0 {
+    introductions(earlier)
+  } else {
+    introductions(earlier) + [last]
+  }
+}
+
+spec fn entry_wording(first: Meeting, times: Int) -> [u8] {
+  count = decimal_with_commas(times) + if times == 1 { " time" } else { " times" }
+  first.mark.form.bytes
+    + ": "
+    + first.mark.gloss.bytes
+    + " (from lesson "
+    + signed_decimal(first.lesson + 1)
+    + ", met "
+    + count
+    + ")"
+}
+
+spec fn entry_wordings(met: [Meeting]) -> [[u8]] {
+  introductions(met).map(first => entry_wording(first, times_met(met, first.mark.entry)))
+}
+
+fn entry_lines(lessons: [Story]) -> List<Line> {
+  claim result.map(line => line.text.bytes) == entry_wordings(meetings(lessons))
+
+  listings(lessons).map((_, listing) => entry_line(listing))
+}
+
 fn listings(lessons: [Story]) -> Map<Entry, Listing> {
   // The entries that appear are listed, with the right counts, and no others are.
   claim every entry: Entry { is_counted(result.get(entry), appearances(lessons, entry)) }
 
+  // Each has the form, the gloss and the lesson of its own first mark.
+  claim sums_up(result, meetings(lessons))
+
   var found = Map<Entry, Listing>()
+  spec var met = List<Meeting>()
   for lesson, story in lessons {
+    invariant met == meetings(lessons[..lesson])
+    invariant sums_up(found, met)
+
     for at, mark in story.marks {
       invariant every entry: Entry {
         is_counted(
@@ -33,6 +88,11 @@ fn listings(lessons: [Story]) -> Map<Entry, Listing> {
             + story.marks[..at].count(past => past.entry == entry),
         )
       }
+
+      invariant met
+        == meetings(lessons[..lesson])
+          + story.marks[..at].map(past => Meeting { mark: past, lesson, text: story.text })
+      invariant sums_up(found, met)
 
       if edit found.get(mark.entry) is some(listing) {
         listing.times += 1
@@ -44,10 +104,27 @@ fn listings(lessons: [Story]) -> Map<Entry, Listing> {
           times: 1,
         }
       }
+
+      spec met = met + [Meeting { mark, lesson, text: story.text }]
     }
   }
 
   found
+}
+
+spec fn sums_up(found: Map<Entry, Listing>, met: [Meeting]) -> Bool {
+  firsts = introductions(met)
+  (every entry: Entry { is_counted(found.get(entry), times_met(met, entry)) })
+    and found.size == firsts.size
+    and every at, listed in found.entry_list() {
+      listed.key == firsts[at].mark.entry and is_from(listed.value, firsts[at])
+    }
+}
+
+spec fn is_from(listing: Listing, first: Meeting) -> Bool {
+  listing.form == first.mark.form
+    and listing.gloss == first.mark.gloss
+    and listing.first_lesson == first.lesson
 }
 
 spec fn appearances(lessons: [Story], entry: Entry) -> Int {
