@@ -11,20 +11,45 @@ type Line { headword: Text, gloss: Text, text: Text }
 
 // Returns a line for each entry, and one for each of its other spellings, in dictionary order.
 pub fn of(lessons: [Story]) -> Text {
+  claim is_glossary(result, lessons)
+
   var lines = entry_lines(lessons)
   lines.append(cross_references(lessons))
 
   keyed = lines.map(line => (sort_key(line.headword), line.headword, line.gloss, line.text))
-  keyed.sorted().map(((_, _, _, text)) => "{text}\n").join("")
+  spec unsorted = keyed.map(line => line.3.bytes)
+  prove unsorted == lines.map(line => line.text.bytes)
+  sorted = keyed.sorted()
+  var page = ""
+  for (_, _, _, text) in sorted { page.add("{text}\n") }
+
+  spec order = Order { lines: sorted.map(line => line.3.bytes) }
+  prove is_permutation(order.lines, unsorted)
+  prove page == order.lines.flat_map(line => line + "\n")
+  prove lists(page, order, lessons)
+  page
 }
 
-// A mark, with its lesson and its story's text.
-spec data Meeting { mark: Mark, lesson: Int, text: Text }
+// Whether the page has just the right lines, in some order.
+pub spec fn is_glossary(page: [u8], lessons: [Story]) -> Bool {
+  any order: Order { lists(page, order, lessons) }
+}
+
+spec data Order { lines: List<List<u8>> }
+
+spec fn lists(page: [u8], order: Order, lessons: [Story]) -> Bool {
+  met = meetings(lessons)
+  is_permutation(order.lines, entry_wordings(met) + reference_wordings(met))
+    and page == order.lines.flat_map(line => line + "\n")
+}
+
+// A mark, and where it is.
+spec data Meeting { mark: Mark, story: Story, lesson: Int }
 
 spec fn meetings(lessons: [Story]) -> [Meeting] {
   story = lessons.last() else return []
   lesson = lessons.size - 1
-  meetings(lessons[..lesson]) + story.marks.map(mark => Meeting { mark, lesson, text: story.text })
+  meetings(lessons[..lesson]) + story.marks.map(mark => Meeting { mark, story, lesson })
 }
 
 spec fn times_met(met: [Meeting], entry: Entry) -> Int {
@@ -91,7 +116,7 @@ fn listings(lessons: [Story]) -> Map<Entry, Listing> {
 
       invariant met
         == meetings(lessons[..lesson])
-          + story.marks[..at].map(past => Meeting { mark: past, lesson, text: story.text })
+          + story.marks[..at].map(past => Meeting { mark: past, story, lesson })
       invariant sums_up(found, met)
 
       if edit found.get(mark.entry) is some(listing) {
@@ -105,7 +130,7 @@ fn listings(lessons: [Story]) -> Map<Entry, Listing> {
         }
       }
 
-      spec met = met + [Meeting { mark, lesson, text: story.text }]
+      spec met = met + [Meeting { mark, story, lesson }]
     }
   }
 
@@ -147,22 +172,65 @@ fn entry_line(listing: Listing) -> Line {
 // Cherokee words change at the front, so once a word's help has faded, a learner couldn't find it
 // under its dictionary form. A capital letter alone doesn't hide it.
 fn cross_references(lessons: [Story]) -> List<Line> {
+  claim result.map(line => line.text.bytes) == reference_wordings(meetings(lessons))
+
   var lines = List<Line>(), listed = Set<(Entry, Text)>()
-  for story in lessons {
-    for mark in story.marks {
-      words = mark.words(story.text)
-      spelling = unicode.name_key(words)
-      if spelling != unicode.name_key(mark.form) and listed.add((mark.entry, spelling)) {
+  spec var met = List<Meeting>()
+  for lesson, story in lessons {
+    invariant met == meetings(lessons[..lesson])
+    invariant lines.map(line => line.text.bytes) == reference_wordings(met)
+    invariant every key: (Entry, Text) { listed.has(key) == has_spelling(met, key.0, key.1) }
+
+    for at, mark in story.marks {
+      invariant met
+        == meetings(lessons[..lesson])
+          + story.marks[..at].map(past => Meeting { mark: past, story, lesson })
+      invariant lines.map(line => line.text.bytes) == reference_wordings(met)
+      invariant every key: (Entry, Text) { listed.has(key) == has_spelling(met, key.0, key.1) }
+
+      if other_spelling(mark, story) is some(spelling) and listed.add((mark.entry, spelling)) {
+        words = mark.words(story.text)
         lines.push(Line {
           headword: words,
           gloss: mark.gloss,
           text: "{words} → {mark.form}: {mark.gloss}",
         })
       }
+
+      spec met = met + [Meeting { mark, story, lesson }]
     }
   }
 
   lines
+}
+
+// Returns a key for the marked words, unless they're just the dictionary form.
+fn other_spelling(mark: Mark, story: Story) -> Text? {
+  spec key = unicode.name_key(mark.words(story.text))
+  claim result == if key != unicode.name_key(mark.form) { some(key) } else { none }
+
+  spelling = unicode.name_key(mark.words(story.text))
+  if spelling == unicode.name_key(mark.form) { none } else { spelling }
+}
+
+// A line for the first meeting with each other spelling of each entry.
+spec fn reference_wordings(met: [Meeting]) -> [[u8]] {
+  last = met.last() else return []
+  (mark, earlier) = (last.mark, met[..met.size - 1])
+  if other_spelling(mark, last.story) is some(spelling)
+      and not has_spelling(earlier, mark.entry, spelling) {
+    reference_wordings(earlier)
+      + [mark.spelling(last.story.text) + " → " + mark.form.bytes + ": " + mark.gloss.bytes]
+  } else {
+    reference_wordings(earlier)
+  }
+}
+
+spec fn has_spelling(met: [Meeting], entry: Entry, spelling: Text) -> Bool {
+  met.any(
+    meeting => meeting.mark.entry == entry
+      and other_spelling(meeting.mark, meeting.story) == spelling
+  )
 }
 
 // Keeps only letters and spaces, so that case and the signs for tone and length don't move a word.
