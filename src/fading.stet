@@ -66,6 +66,15 @@ spec fn needs_help(earlier: [Story], so_far: [Mark], entry: Entry, pace: Pace) -
       and is_absent_from(earlier, earlier.size - pace.absence, entry))
 }
 
+// For each mark of the lesson, whether the rule gives it help.
+pub spec fn due_in(lessons: [Story], lesson: Int, pace: Pace) -> [Bool] {
+  require 0 <= lesson < lessons.size
+
+  marks = lessons[lesson].marks
+  range_list(0, marks.size)
+    .map(at => needs_help(lessons[..lesson], marks[..at], marks[at].entry, pace))
+}
+
 spec fn follows_rule(due: [Bool], earlier: [Story], marks: [Mark], pace: Pace) -> Bool {
   due.size == marks.size and every at, mark in marks {
     due[at] == needs_help(earlier, marks[..at], mark.entry, pace)
