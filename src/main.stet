@@ -27,9 +27,15 @@ const exit_unreadable: u8 = 2
 const exit_output_lost: u8 = 3
 
 // The reason has been printed by the time that this is raised.
-type Refused { exit_code: u8 }
+type Refused { exit_code: u8 } where exit_code != 0
 
 fn read_story(file: cli.File) -> Story {
+  claim if succeeds {
+    any io.read_text(path, _) returned source {
+      path == file.path() and result.is_read_from(source)
+    }
+  }
+
   source = io.read_text(file.path()) catch e {
     advice = if e.reason is :not_utf8 { " (save it as plain text, in UTF-8)" } else { "" }
     io.print_error("readers: {e.unquoted()}{advice}")
@@ -45,8 +51,25 @@ fn read_story(file: cli.File) -> Story {
 // Goes on past a bad story so as to report the others too. But one is enough to refuse them all,
 // since every later lesson's help depends on it.
 fn read_stories(files: [cli.File]) -> List<Story> {
+  claim if succeeds { result.size == files.size }
+  claim if succeeds {
+    every at, story in result {
+      any io.read_text(path, _) returned source {
+        path == files[at].path() and story.is_read_from(source)
+      }
+    }
+  }
+
   var lessons = List<Story>(), exit_code: u8 = 0
-  for file in files {
+  for done, file in files {
+    invariant if exit_code == 0 {
+      lessons.size == done and every at, story in lessons {
+        any io.read_text(path, _) returned source {
+          path == files[at].path() and story.is_read_from(source)
+        }
+      }
+    }
+
     story = read_story(file) catch refused {
       exit_code = max(exit_code, refused.exit_code)
       continue
@@ -60,6 +83,22 @@ fn read_stories(files: [cli.File]) -> List<Story> {
 }
 
 fn main() -> u8 {
+  // Nothing is printed if a story has a mistake or can't be read.
+  claim before io.write_stdout(_) { stories.parse never failed and io.read_text never failed }
+
+  // What's printed is the booklet that was asked for, of the stories that were named, in order.
+  claim before io.write_stdout(output) {
+    any cli.read<Options>(_, _, _, _, _) returned options {
+      any read_stories(files) returned lessons {
+        files == options.files and is_asked_for(output, lessons, options)
+      }
+    }
+  }
+
+  claim io.write_stdout.calls.size <= 1
+  claim if result == 0 { io.write_stdout returned _ or cli.report called }
+  claim never uses Stdout except [io.write_stdout, cli.read, cli.report]
+
   options = cli.read<Options>("readers") catch e { return cli.report(e) }
   lessons = read_stories(options.files) catch refused { return refused.exit_code }
   pace = Pace { times: options.times, absence: options.absence }
@@ -74,4 +113,10 @@ fn main() -> u8 {
   }
 
   0
+}
+
+spec fn is_asked_for(output: [u8], lessons: [Story], options: Options) -> Bool {
+  pace = Pace { times: options.times, absence: options.absence }
+  number = options.lesson else return booklet.is_booklet(output, lessons, pace, 0)
+  number <= lessons.size and booklet.is_booklet(output, lessons[..number], pace, number - 1)
 }

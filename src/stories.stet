@@ -63,13 +63,7 @@ const signs = ascii_set(`[]|\`)
 pub fn parse(source: Str) -> Story {
   // A story is refused if it has a mistake, and not otherwise.
   claim succeeds == (meaning(source) is not none)
-
-  // The text is the source without its markup, and each mark that was written is read as written.
-  claim if succeeds and meaning(source) is some(meant) {
-    result.text == meant.text
-      and are_as_written(result.marks, meant.marks)
-      and every mark in meant.marks { appears_at(result.text, mark.words, mark.start) }
-  }
+  claim if succeeds { result.is_read_from(source) }
 
   var input = scan.new(source.trim_prefix("\u{feff}"))
   var text = "", marks = List<Mark>(), open_marks = List<OpenMark>()
@@ -106,6 +100,14 @@ pub fn parse(source: Str) -> Story {
       return Story { text, marks }
     }
   }
+}
+
+// The text is the source without its markup, and each mark that was written is read as written.
+pub spec fn Story.is_read_from(self, source: [u8]) -> Bool {
+  meant = meaning(source) else return false
+  @text == meant.text
+    and are_as_written(@marks, meant.marks)
+    and every mark in meant.marks { appears_at(@text, mark.words, mark.start) }
 }
 
 spec fn are_as_written(marks: [Mark], written: [Written]) -> Bool {
