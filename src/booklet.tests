@@ -1,4 +1,4 @@
-import ./model { Course, Few, Step }
+import ./model { Course, Few, Step, escaped }
 import ./stories
 
 test "a booklet matches the model's" (steps: List<Step>, times: Few, absence: Few) {
@@ -10,4 +10,19 @@ test "a booklet matches the model's" (steps: List<Step>, times: Few, absence: Fe
   for number in 1..=lessons.size {
     expect of(lessons[..number], pace, first: number - 1) == course.booklet(number, number)
   }
+}
+
+// The proofs are about calls that return, so they'd miss a panic on an unusual character.
+test "a booklet can be made whatever the marks hold" (parts: List<(Text, Text, Text, Text)>) {
+  var source = ""
+  for (before, words, form, gloss) in parts {
+    source.add(
+      "{escaped(before)}[[.{escaped(words)}|{escaped(form)}|x]{escaped(words)}||{escaped(gloss)}.]"
+    )
+  }
+
+  story = stories.parse(source)
+  booklet = of([story], Pace { times: Int.max_value(), absence: 1 })
+  expect story.marks.size == 2 * parts.size
+  expect story.marks.all(mark => booklet.contains("{mark.gloss}]"))
 }

@@ -1,5 +1,5 @@
 import tasks
-import ./model { escaped }
+import ./model { Course, Step, escaped }
 
 // Lists each mark as "words/form/gloss".
 fn marks_in(source: Str) -> List<Text> {
@@ -55,6 +55,30 @@ test "each mistake is named, with its place" {
   )
 
   _ = parse(source) catch e {
+    expect e == Mistake { problem, line, column }
+    return
+  }
+
+  panic("the mistake was accepted")
+}
+
+test "a mistake is placed by line and character, whatever comes before it" (steps: List<Step>) {
+  (wrong, problem) = each(
+    ("[a", Problem.never_closed),
+    ("]", Problem.never_opened),
+    ("|", Problem.bar_outside),
+    ("[[a||b]|c]", Problem.too_few_parts),
+    ("[a|b|c|d]", Problem.too_many_parts),
+    ("[a||b\n[c||d]", Problem.mark_in_label),
+    ("[\n|a|b]", Problem.no_words),
+    ("[a\n|b|]", Problem.no_gloss),
+    (`\a`, Problem.bad_escape),
+  )
+
+  before = Course(steps, 1, 1).sources.join("")
+  line = before.count("\n") + 1
+  column = (before.split('\n').last() else "").char_count() + 1
+  _ = parse("{before}{wrong}{before}") catch e {
     expect e == Mistake { problem, line, column }
     return
   }
