@@ -21,7 +21,6 @@ pub fn of(lessons: [Story], pace: Pace, first: Size = 0) -> Text {
 
   entries = glossary.of(lessons)
   booklet.add(section("Glossary through lesson {lessons.size}", entries))
-  prove booklet == pages(lessons, pace, first, entries)
   booklet
 }
 

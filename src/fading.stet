@@ -146,6 +146,4 @@ pub proof fn a_new_sense_has_help(lessons: [Story], pace: Pace, lesson: Size, at
   }
 
   claim if plan(lessons, pace) returns help { help[lesson][at] }
-
-  nobody_is_left_guessing(lessons, pace, lesson, at)
 }

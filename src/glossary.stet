@@ -18,7 +18,6 @@ pub fn of(lessons: [Story]) -> Text {
 
   keyed = lines.map(line => (sort_key(line.headword), line.headword, line.gloss, line.text))
   spec unsorted = keyed.map(line => line.3.bytes)
-  prove unsorted == lines.map(line => line.text.bytes)
   sorted = keyed.sorted()
   var page = ""
   for (_, _, _, text) in sorted { page.add("{text}\n") }

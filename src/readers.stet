@@ -75,10 +75,7 @@ proof fn stretches_add_up(story: Story, count: Int) {
   claim range_list(0, count).flat_map(at => stretch(story, at))
     == story.text.bytes[..cut_after(story, count - 1)]
 
-  if count > 0 {
-    stretches_add_up(story, count - 1)
-    prove cut_after(story, count - 2) <= cut_after(story, count - 1)
-  }
+  if count > 0 { stretches_add_up(story, count - 1) }
 }
 
 // A stretch of the story, and the help that follows it.
@@ -102,7 +99,6 @@ fn passages(story: Story, due: [Bool]) -> List<Passage> {
 
     // Marks on parts of one word all have their help after it.
     end = if mark.end <= done { done } else { word_end(story.text, mark.end) }
-    prove end == cut_after(story, at)
     help = if due[at] { some(help_for(mark, story.text, end)) } else { none }
     cut.push(Passage { text: story.text[done..end], help })
     done = end

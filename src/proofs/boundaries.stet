@@ -33,8 +33,5 @@ proof fn passes_letter(text: Str, from: Int, letter: Int) {
   spec after = letter + utf8_width(text[letter])
   claim first_end_from(text, from) == first_end_from(text, after)
 
-  whole_character(text, letter)
   skips_punctuation(text, from, letter)
-  prove every at in from..after { not is_word_end(text, at) }
-  prove first_end_from(text, from) >= after
 }

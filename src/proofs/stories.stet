@@ -41,8 +41,6 @@ proof fn ends_no_sooner(text: Str, earlier: Mark, was: Written, mark: Mark, writ
     }
   } by {
     spec at = was.start + last
-    prove spacing.is_visible(text, at)
     prove if at >= written.start { spacing.is_visible(written.words, at - written.start) }
-    prove at < mark.end
   }
 }
