@@ -51,6 +51,7 @@ fn read_story(file: cli.File) -> Story {
 // Goes on past a bad story so as to report the others too. But one is enough to refuse them all,
 // since every later lesson's help depends on it.
 fn read_stories(files: [cli.File]) -> List<Story> {
+  claim succeeds == (io.read_text never failed and stories.parse never failed)
   claim if succeeds { result.size == files.size }
   claim if succeeds {
     every at, story in result {
@@ -93,6 +94,13 @@ fn main() -> u8 {
         files == options.files and is_asked_for(output, lessons, options)
       }
     }
+  }
+
+  // Good stories are never refused.
+  claim if cli.read<Options> never failed
+      and io.read_text never failed
+      and stories.parse never failed {
+    io.write_stdout called
   }
 
   claim io.write_stdout.calls.size <= 1
