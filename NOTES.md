@@ -12,6 +12,9 @@ SPEC.md leaves these to the program. Where there was a choice, it errs toward gi
   both the same dictionary form. The program never transliterates.
 - **Should a new inflection of a familiar entry get help?** For now it doesn't, since SPEC.md counts
   entries. The glossary lists it, and points to the dictionary form.
+- **Can a word end in a `:` or `?` that's a sign for length or the glottal stop?** For now those are
+  punctuation there, so `[a||x]ma:` prints as `ama [a = x]:`. A mark that takes in the sign, as
+  `[ama:||x]` does, has its help after it.
 
 ## Rules that must always hold
 1. My story is printed exactly as I spelled it, and help never cuts a word in two.
