@@ -74,37 +74,38 @@ code is then 1. It's 2 for a wrong option or a file that can't be read, and 3 if
 
 ## What's proved, and what's tested
 Proved, for any stories and settings:
-- **Reading.** A story's text is its file without the markup, byte for byte. Every mark is found,
-  even inside a phrase, with the words, dictionary form and gloss that were written on it. Only the
-  spacing of those is tidied. A story is refused exactly when it breaks the rules for marks, which
-  src/markup.stet sets out.
+- **Reading.** A story's text is its file without the markup or a byte-order mark, byte for byte.
+  Every mark is found, even inside a phrase, with the words, dictionary form and gloss that were
+  written on it. Only the spacing of those is tidied. A story is refused exactly when it breaks the
+  rules for marks, which src/markup.stet sets out.
 - **Senses.** Two marks are one entry exactly when their forms and glosses are the same, apart from
   how accents were typed.
 - **Which marks have help.** A mark has help exactly when its entry has appeared fewer than
   `--times` times before, or is back from `--absence` lessons away. So a first appearance always
   has, and so does a new gloss for a familiar spelling.
-- **Readers.** A reader is its whole story, in order, with that help added and nothing else. Each
-  piece of help has its own mark's gloss, and its words and dictionary form where they're needed. It
-  goes at the first end of a word after the mark, so never just before a syllable, a letter, an
-  accent or an apostrophe.
+- **Readers.** A reader is its whole story, in order, with nothing added but that help, a heading
+  and a last line break if it had none. Each piece of help has its own mark's gloss, and its words
+  and dictionary form where they're needed. It goes at the first end of a word after the mark, so
+  never just before a syllable, a Latin letter, an accent or an apostrophe.
 - **The glossary.** It has one line for each entry that has been met, with the form, gloss and
   lesson of its first mark, and the right count. It has one for each other spelling of an entry, and
   no more.
 - **The command.** It writes the booklet of the files that were named, in their order, with the
-  `--times`, `--absence` and `--lesson` that were given. It writes none of it if a story has a mistake
-  or can't be read, and never refuses good stories.
+  `--times`, `--absence` and `--lesson` that were given. It writes none of it if a story has a
+  mistake or can't be read, and never refuses good stories.
 
 Where the proofs stop:
 - They're about runs that finish. That no story makes the program crash or hang is only tested.
-- A word ends at a space or a dash, less the punctuation before that. So a `:` or `?` at the very end
-  of a word counts as punctuation, even if it was meant as a sign for length or the glottal stop.
+- A word ends at a space or a dash, less the punctuation before that. So a `:` or `?` at the very
+  end of a word counts as punctuation, even if it was meant as a sign for length or the glottal
+  stop.
 - They take Stet's libraries as given for reading files and the command line, and for what Unicode
   says of spaces and accents.
 
 Only tested: the order of the glossary's lines, telling when a spelling differs from another only in
 case or in how an accent was typed, which mistake is reported and where, the options' names and
-defaults, and the exit codes. The whole command is compared with a simple model on generated courses,
-which have accents, parts of words, phrases, escapes and `--lesson`. The built program is run on 200
-lessons of 1,000 marks each.
+defaults, and the exit codes. The whole command is compared with a simple model on generated
+courses, which have accents, parts of words, phrases, escapes and `--lesson`. The built program is
+run on 200 lessons of 1,000 marks each.
 
 The program can only read the files that you name. That's enforced as it runs.
