@@ -36,6 +36,20 @@ test "signs for tone, length and the glottal stop stay in their word" {
   expect with_all_help("[a||x]{word[1..]}, b") == "{word} [a = x], b"
 }
 
+test "help for part of a word waits for a sign at the word's end" {
+  expect with_all_help("[a||x]ma: b") == "ama: [a = x] b"
+  expect with_all_help("[a||x]ma?.") == "ama? [a = x]."
+  expect with_all_help("[tsalag||Cherokee](i), b") == "tsalag(i) [tsalag = Cherokee], b"
+  expect with_all_help("[a||x][ma:||y]") == "ama: [a = x] [ma: = y]"
+  expect with_all_help("[[a||x]ma:||y]?") == "ama: [a = x] [y]?"
+}
+
+test "a sign that a mark stops short of is punctuation" {
+  expect with_all_help("([ᎠᎹ||water]?)") == "(ᎠᎹ [water]?)"
+  expect with_all_help("[[a||x]ma||y]: b") == "ama [a = x] [y]: b"
+  expect with_all_help("[[a||x] [b||y]?||z]") == "a [x] b [y]? [a b? = z]"
+}
+
 test "without help, a reader is its story" (a: Text, b: Text) {
   words = "{a}ᎠᎹ{b}"
   story = stories.parse("\u{feff}{escaped(a)}[ᎠᎹ||water]{escaped(b)}")
