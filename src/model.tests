@@ -23,11 +23,19 @@ pub table Gap | text: Str {
   quotes      | "!” “"
 }
 
+// The unmarked end of a word, with signs for length, the glottal stop or a vowel that's dropped.
+pub table Suffix | text: Str {
+  apostrophe     | ":yi'"
+  long           | "yi:"
+  glottal        | "yi:?"
+  dropped_vowel  | "(i)"
+}
+
 // A compound is one word made of two marks. A phrase is a mark around two marked words.
 pub type Shape =
   | whole(Word)
   | after_prefix(Word)
-  | before_suffix(Word)
+  | before_suffix(Word, Suffix)
   | compound(Word, Word)
   | phrase(Word, Word)
   | unmarked
@@ -81,8 +89,8 @@ fn Course.write_shape(edit self, shape: Shape) {
       @write("Ꮧ{word.source}", "Ꮧ{word.words}")
       @meet(word.words, word.form, word.gloss)
     }
-    :before_suffix(word) => {
-      @write("{word.source}:yi'", "{word.words}:yi'")
+    :before_suffix(word, suffix) => {
+      @write("{word.source}{suffix.text}", "{word.words}{suffix.text}")
       @meet(word.words, word.form, word.gloss)
     }
     :compound(first, second) => {

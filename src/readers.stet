@@ -2,6 +2,7 @@
 import ./boundaries {
   first_end_from, has_letter_before, has_no_break, is_one_word, is_word_start, word_end,
 }
+import ./spacing
 import ./stories { Mark, Story }
 
 // Returns the story with help beside the marks for which `due` is true.
@@ -67,6 +68,22 @@ pub proof fn the_story_is_whole(story: Story) {
   claim every at in 0..story.marks.size { boundaries.is_word_end(story.text, cut_after(story, at)) }
 
   stretches_add_up(story, story.marks.size + 1)
+}
+
+// What must never happen, whatever counts as a letter: help comes just before something that could
+// be more of the word, at a place that the teacher didn't choose by ending a mark there.
+pub proof fn no_spelling_is_cut_short(story: Story, at: Size) {
+  require at < story.marks.size
+
+  spec cut = cut_after(story, at)
+  claim (any mark in story.marks { mark.end == cut })
+    or cut == story.text.size
+    or is_in_no_spelling(utf8_point(story.text, cut))
+}
+
+spec fn is_in_no_spelling(code: Int) -> Bool {
+  punctuation: List<Int> = ['—', '–', '.', ',', ';', '!', '…', '"', '“', '”', '«', '»', '(']
+  spacing.is_space(code) or punctuation.has(code)
 }
 
 proof fn stretches_add_up(story: Story, count: Int) {
