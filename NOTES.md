@@ -12,9 +12,10 @@ SPEC.md leaves these to the program. Where there was a choice, it errs toward gi
   both the same dictionary form. The program never transliterates.
 - **Should a new inflection of a familiar entry get help?** For now it doesn't, since SPEC.md counts
   entries. The glossary lists it, and points to the dictionary form.
-- **Can a word end in a `:` or `?` that's a sign for length or the glottal stop?** For now those are
-  punctuation there, so `[a||x]ma:` prints as `ama [a = x]:`. A mark that takes in the sign, as
-  `[ama:||x]` does, has its help after it.
+- **Is a `:` or `?` just after a mark punctuation, or a sign for length or the glottal stop?** For
+  now it's punctuation, even if another mark covers it. So `[ama||x]:` prints as `ama [x]:`, and a
+  sign belongs inside the mark, as in `[ama:||x]`. The alternative is to treat both like an
+  apostrophe, so that a question would end `ama? [ama = x]`.
 
 ## Rules that must always hold
 1. My story is printed exactly as I spelled it, and help never cuts a word in two.
@@ -34,7 +35,9 @@ SPEC.md leaves these to the program. Where there was a choice, it errs toward gi
   around it are dropped. In the story they all stay, even just inside a mark's `[`.
 - A byte-order mark is dropped, and a last line break is added if it's missing. Line endings are kept.
 - A word ends at a space, an en dash or an em dash. Help goes before the punctuation that follows
-  it, but after an apostrophe or a single quote, which may be a glottal stop.
+  it, but after an apostrophe or a single quote, which may be a glottal stop. It also goes after a
+  `:`, `?` or `)` at the word's end, unless a mark ends just before that. So `[a||x]ma:` prints as
+  `ama: [a = x]`.
 - A title is just the story's first line, and may have marks.
 - An empty file is a lesson, and so is a story that's named a second time.
 - Each story's first mistake is reported. One after the lesson that `--lesson` names stops the run too.

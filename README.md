@@ -85,8 +85,9 @@ Proved, for any stories and settings:
   has, and so does a new gloss for a familiar spelling.
 - **Readers.** A reader is its whole story, in order, with nothing added but that help, a heading
   and a last line break if it had none. Each piece of help has its own mark's gloss, and its words
-  and dictionary form where they're needed. It goes at the first end of a word after the mark, so
-  never just before a syllable, a Latin letter, an accent or an apostrophe.
+  and dictionary form where they're needed. It goes at the end of the word in which the mark ends,
+  so never just before a syllable, a Latin letter, an accent or an apostrophe. It's only put just
+  before a `:`, `?` or `)` where a mark ends.
 - **The glossary.** It has one line for each entry that has been met, with the form, gloss and
   lesson of its first mark, and the right count. It has one for each other spelling of an entry, and
   no more.
@@ -96,8 +97,8 @@ Proved, for any stories and settings:
 
 Where the proofs stop:
 - They're about runs that finish. That no story makes the program crash or hang is only tested.
-- A word ends at a space or a dash, less the punctuation before that. So a `:` or `?` at the very
-  end of a word counts as punctuation, even if it was meant as a sign for length or the glottal
+- A word ends at a space or a dash, less the punctuation before that. A last `:` or `?` that a mark
+  stops short of counts as punctuation, even if it was meant as a sign for length or the glottal
   stop.
 - They take Stet's libraries as given for reading files and the command line, and for what Unicode
   says of spaces and accents.

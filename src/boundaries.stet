@@ -32,6 +32,23 @@ pub fn word_end(text: Str, at: Size) -> Size {
   end
 }
 
+// These may be punctuation, or may end a spelling, as in ama:, ama? and tsalag(i).
+const signs = ascii_set(":?)")
+
+// Returns the end of the run of signs that starts at `at`.
+pub fn skip_signs(text: Str, at: Size) -> Size {
+  require at <= text.size
+  claim at <= result <= text.size and not is_sign_at(text, result)
+  claim every sign in at..result { is_sign_at(text, sign) }
+  claim if is_word_end(text, at) {
+    every end in at..=result { is_word_end(text, end) }
+  }
+
+  past = text.bytes.skip(at, signs)
+  proof if is_word_end(text, at) { passes_signs(text, at, past) }
+  past
+}
+
 pub fn is_word_start(text: Str, at: Size) -> Bool {
   require at <= text.size
   claim result == not has_letter_before(text, at)
@@ -75,6 +92,10 @@ spec fn kind_of(code: Int) -> Kind {
 spec fn kind_at(text: [u8], at: Int) -> Kind {
   if not (0 <= at < text.size) { return :word_break }
   if utf8_whole(text, at) { kind_of(utf8_point(text, at)) } else { :continuation }
+}
+
+pub spec fn is_sign_at(text: [u8], at: Int) -> Bool {
+  0 <= at < text.size and text[at] is ':' | '?' | ')'
 }
 
 pub spec fn has_no_break(chars: [Int]) -> Bool {

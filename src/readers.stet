@@ -1,6 +1,6 @@
 // Sets help into a story's text.
 import ./boundaries {
-  first_end_from, has_letter_before, has_no_break, is_one_word, is_word_start, word_end,
+  has_letter_before, has_no_break, is_one_word, is_sign_at, is_word_start, skip_signs, word_end,
 }
 import ./spacing
 import ./stories { Mark, Story }
@@ -40,13 +40,27 @@ spec fn stretch(story: Story, at: Int) -> [u8] {
   if from <= to { story.text.bytes[from..to] } else { [] }
 }
 
-// A mark's help goes at the first place after its words where a word ends.
+// A mark's help goes at the first place for help after its words.
 spec fn cut_after(story: Story, at: Int) -> Int {
   claim 0 <= result <= story.text.size
 
   if at < 0 { return 0 }
   mark = story.marks.get(at) else return story.text.size
-  first_end_from(story.text, mark.end)
+  first_place_from(story, mark.end)
+}
+
+spec fn first_place_from(story: Story, at: Int) -> Int {
+  decreases story.text.size - at
+  claim at <= result <= max(at, story.text.size) and is_place_for_help(story, result)
+  claim every sooner in at..result { not is_place_for_help(story, sooner) }
+
+  if is_place_for_help(story, at) { at } else { first_place_from(story, at + 1) }
+}
+
+// Help goes where a word ends, and before a sign only if the teacher ended a mark there.
+spec fn is_place_for_help(story: Story, at: Int) -> Bool {
+  boundaries.is_word_end(story.text, at)
+    and (not is_sign_at(story.text, at) or any mark in story.marks { mark.end == at })
 }
 
 spec fn wording(mark: Mark, text: [u8]) -> [u8] {
@@ -115,7 +129,7 @@ fn passages(story: Story, due: [Bool]) -> List<Passage> {
     invariant done == cut_after(story, at - 1)
 
     // Marks on parts of one word all have their help after it.
-    end = if mark.end <= done { done } else { word_end(story.text, mark.end) }
+    end = if mark.end <= done { done } else { place_for_help(story, mark.end) }
     help = if due[at] { some(help_for(mark, story.text, end)) } else { none }
     cut.push(Passage { text: story.text[done..end], help })
     done = end
@@ -123,6 +137,26 @@ fn passages(story: Story, due: [Bool]) -> List<Passage> {
 
   cut.push(Passage { text: story.text[done..], help: none })
   cut
+}
+
+// Returns where the help goes for a mark that ends at `from`. Signs at the end of its word are
+// taken to be part of that word, unless a mark stops short of them.
+fn place_for_help(story: Story, from: Size) -> Size {
+  require story.text.is_boundary(from)
+  claim result == first_place_from(story, from)
+
+  end = word_end(story.text, from)
+  past_signs = skip_signs(story.text, end)
+  place = if story.next_mark_end(end) is some(marked) {
+    min(marked, past_signs)
+  } else {
+    past_signs
+  }
+
+  prove is_place_for_help(story, place)
+  prove every sooner in from..end { not is_place_for_help(story, sooner) }
+  prove every sooner in end..place { not is_place_for_help(story, sooner) }
+  place
 }
 
 spec fn is_faithful(help: Help?, mark: Mark, text: [u8], is_due: Bool) -> Bool {
@@ -153,7 +187,9 @@ Help is Shown {
 
 // `at` is where in the text the help will go.
 fn help_for(mark: Mark, text: Str, at: Size) -> Help {
-  claim if at == first_end_from(text, mark.end) { is_faithful(result, mark, text, true) }
+  claim if (at == mark.end) == boundaries.is_word_end(text, mark.end) {
+    is_faithful(result, mark, text, true)
+  }
 
   words = mark.words(text)
   is_alone = at == mark.end and is_word_start(text, mark.start) and is_one_word(words)

@@ -41,6 +41,17 @@ pub type Story { pub readonly text: Text, pub readonly marks: List<Mark> }
   claim every mark in @marks { mark.start < mark.end <= @text.size }
   claim every at in 1..@marks.size { @marks[at - 1].end <= @marks[at].end }
 
+// Returns the first offset, from `from` on, at which a mark ends.
+pub fn Story.next_mark_end(self, from: Size) -> Size? {
+  claim if result is some(end) {
+    from <= end and any mark in @marks { mark.end == end }
+  }
+
+  claim every mark in @marks { mark.end < from or (result is some(end) and end <= mark.end) }
+
+  @marks.get(@marks.partition_point(mark => mark.end < from))?.end
+}
+
 pub table Problem | message: Str {
   never_closed    | "this mark is never closed with ]"
   never_opened    | `this ] closes no mark (to print a ], write \])`

@@ -35,3 +35,17 @@ proof fn passes_letter(text: Str, from: Int, letter: Int) {
 
   skips_punctuation(text, from, letter)
 }
+
+// A word that can end before a run of signs can end anywhere in it, or just after it.
+proof fn passes_signs(text: Str, from: Int, to: Int) {
+  require 0 <= from <= to <= text.size, is_word_end(text, from)
+  require every at in from..to { is_sign_at(text, at) }
+  decreases to - from
+  claim every at in from..=to { is_word_end(text, at) }
+
+  if from < to {
+    whole_character(text, from)
+    starts_a_character(text, from + 1)
+    passes_signs(text, from + 1, to)
+  }
+}
