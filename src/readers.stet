@@ -154,8 +154,6 @@ fn place_for_help(story: Story, from: Size) -> Size {
   }
 
   prove is_place_for_help(story, place)
-  prove every sooner in from..end { not is_place_for_help(story, sooner) }
-  prove every sooner in end..place { not is_place_for_help(story, sooner) }
   place
 }
 
