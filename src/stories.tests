@@ -39,6 +39,7 @@ test "each mistake is named, with its place" {
   (source, problem, line, column) = each(
     ("ᎠᎹ\nᎠᎹ [ᎩᏟ", Problem.never_closed, 2, 4),
     ("[a [b||c]", Problem.never_closed, 1, 1),
+    ("[a\n[b", Problem.never_closed, 1, 1),
     ("[a|b", Problem.never_closed, 1, 1),
     ("[a|b|c", Problem.never_closed, 1, 1),
     ("[a||b]]", Problem.never_opened, 1, 7),
