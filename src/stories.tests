@@ -63,24 +63,34 @@ test "each mistake is named, with its place" {
   panic("the mistake was accepted")
 }
 
-test "a mistake is placed by line and character, whatever comes before it" (steps: List<Step>) {
-  (wrong, problem) = each(
-    ("[a", Problem.never_closed),
-    ("]", Problem.never_opened),
-    ("|", Problem.bar_outside),
-    ("[[a||b]|c]", Problem.too_few_parts),
-    ("[a|b|c|d]", Problem.too_many_parts),
-    ("[a||b\n[c||d]", Problem.mark_in_label),
-    ("[\n|a|b]", Problem.no_words),
-    ("[a\n|b|]", Problem.no_gloss),
-    (`\a`, Problem.bad_escape),
-  )
+table Slip      | source: Str     | problem: Problem {
+  unclosed      | "[a"            | :never_closed
+  stray_bracket | "]"             | :never_opened
+  stray_bar     | "|"             | :bar_outside
+  two_parts     | "[[a||b]|c]"    | :too_few_parts
+  four_parts    | "[a|b|c|d]"     | :too_many_parts
+  runs_on       | "[a||b\n[c||d]" | :mark_in_label
+  wordless      | "[\n|a|b]"      | :no_words
+  unglossed     | "[a\n|b|]"      | :no_gloss
+  escape        | `\a`            | :bad_escape
+}
 
+test "the first mistake is placed by line and character, whatever is around it" (
+  steps: List<Step>,
+  later: List<Slip>,
+) {
+  first = each(Slip.all)
   before = Course(steps, 1, 1).sources.join("")
+  var source = "{before}{first.source}{before}"
+  for slip in later {
+    // An open mark is only a mistake once the story ends, so any other kind is found sooner.
+    if first != :unclosed or slip == :unclosed { source.add(slip.source) }
+  }
+
   line = before.count("\n") + 1
   column = (before.split('\n').last() else "").char_count() + 1
-  _ = parse("{before}{wrong}{before}") catch e {
-    expect e == Mistake { problem, line, column }
+  _ = parse(source) catch e {
+    expect e == Mistake { problem: first.problem, line, column }
     return
   }
 
