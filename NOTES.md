@@ -40,7 +40,9 @@ SPEC.md leaves these to the program. Where there was a choice, it errs toward gi
   `ama: [a = x]`.
 - A title is just the story's first line, and may have marks.
 - An empty file is a lesson, and so is a story that's named a second time.
-- Each story's first mistake is reported. One after the lesson that `--lesson` names stops the run too.
+- Each story's first mistake is reported, except that a `[` with no `|` or `]` of its own is only
+  found once the rest of the story is right. A mistake after the lesson that `--lesson` names stops
+  the run too.
 - The glossary has Latin words from a to z, ignoring case and the signs for tone, length and the
   glottal stop, and then the syllabary in the order of its chart.
 - The glossary lists each other spelling that was marked for an entry, unless only its case differs.

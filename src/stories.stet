@@ -107,7 +107,7 @@ pub fn parse(source: Str) -> Story {
       open = open_marks.pop() else fail mistake(input, at, :never_opened)
       fail mistake(input, open.bracket, :too_few_parts)
     } else {
-      if open_marks.pop() is some(open) { fail mistake(input, open.bracket, :never_closed) }
+      if open_marks.first() is some(open) { fail mistake(input, open.bracket, :never_closed) }
       return Story { text, marks }
     }
   }
