@@ -39,6 +39,12 @@ test "Latin words are in alphabetical order, and then the syllabary in the chart
   expect lines_for([source]) == words.map(word => "{word}: x (from lesson 1, met 1 time)")
 }
 
+test "the syllable mv is listed with the other m's" {
+  words = ["ᎽᏴ", "Ᏽ", "Ꮎ"]
+  source = words.reversed().map(word => "[{word}||x]").join(" ")
+  expect lines_for([source]) == words.map(word => "{word}: x (from lesson 1, met 1 time)")
+}
+
 test "no way of writing the glottal stop moves a word" {
   stop = each("ʔ", "ɂ", "Ɂ", "ꞌ", "Ꞌ", "ˀ", "ʼ", "'", "’", "?")
   words = ["ada", "a{stop}ma", "ana"]
