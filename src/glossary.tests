@@ -1,3 +1,4 @@
+import unicode
 import ./stories
 
 fn lines_for(sources: [Str]) -> List<Text> {
@@ -43,6 +44,25 @@ test "the syllable mv is listed with the other m's" {
   words = ["ᎽᏴ", "Ᏽ", "Ꮎ"]
   source = words.reversed().map(word => "[{word}||x]").join(" ")
   expect lines_for([source]) == words.map(word => "{word}: x (from lesson 1, met 1 time)")
+}
+
+const chart = "ᎠᎡᎢᎣᎤᎥ ᎦᎧᎨᎩᎪᎫᎬ ᎭᎮᎯᎰᎱᎲ ᎳᎴᎵᎶᎷᎸ ᎹᎺᎻᎼᎽᏵ ᎾᎿᏀᏁᏂᏃᏄᏅ ᏆᏇᏈᏉᏊᏋ "
+  + "ᏌᏍᏎᏏᏐᏑᏒ ᏓᏔᏕᏖᏗᏘᏙᏚᏛ ᏜᏝᏞᏟᏠᏡᏢ ᏣᏤᏥᏦᏧᏨ ᏩᏪᏫᏬᏭᏮ ᏯᏰᏱᏲᏳᏴ"
+
+test "every word of one or two syllables is in the chart's order, in either case" {
+  syllables = each(copy chart, unicode.lower(chart)).replace(" ", "").char_list()
+  expect syllables.size == 86
+
+  var words = List<Text>()
+  for first in syllables {
+    words.push("{first}")
+    for second in syllables { words.push("{first}{second}") }
+  }
+
+  source = words.reversed().map(word => "[{word}||x]").join(" ")
+  lines = lines_for([source])
+  expect lines.size == words.size
+  for at, word in words { expect lines[at].cut(':').0 == word }
 }
 
 test "no way of writing the glottal stop moves a word" {
