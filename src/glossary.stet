@@ -233,14 +233,19 @@ spec fn has_spelling(met: [Meeting], entry: Entry, spelling: Text) -> Bool {
 }
 
 // Keeps only letters and spaces, so that case and the signs for tone and length don't move a word.
-// Unicode has the syllabary in the order of its chart, after the Latin letters.
-fn sort_key(headword: Str) -> Text {
-  var key = ""
+fn sort_key(headword: Str) -> List<Int> {
+  var key = List<Int>()
   for c in unicode.fold_simple(unicode.nfd(headword)).chars {
-    if c == ' ' or is_sorted_letter(c) { key.push_char(c) }
+    if c == ' ' or is_sorted_letter(c) { key.push(rank(c)) }
   }
 
   key
+}
+
+// Unicode has the syllabary after the Latin letters, and in the order of its chart but for Ᏽ (mv),
+// which belongs just after Ꮍ (mu).
+fn rank(c: Char) -> Int {
+  if c == 'Ᏽ' { 2 * Int('Ꮍ') + 1 } else { 2 * Int(c) }
 }
 
 // Unicode counts two signs for the glottal stop as letters with case. Their capitals fold to these.
