@@ -149,4 +149,11 @@ pub proof fn no_word_ends_before_a_letter(text: Str, at: Size) {
     or '0' <= next <= '9'
     or 'À' <= next <= '\u{36f}')
   claim next != '\'' and next != '’'
+
+  // The later blocks of Latin letters, such as ạ, ṿ and ꞌ, and the raised digits for tone.
+  claim not ('\u{1d00}' <= next <= '\u{1eff}'
+    or '\u{2c60}' <= next <= '\u{2c7f}'
+    or '\u{a700}' <= next <= '\u{a7ff}'
+    or '\u{ab30}' <= next <= '\u{ab6f}')
+  claim next != '¹' and next != '²' and next != '³' and not ('⁰' <= next <= '⁹')
 }

@@ -134,16 +134,20 @@ spec fn lacks(story: Story, entry: Entry) -> Bool {
 }
 
 // The same, in terms of what the teacher wrote: however often a spelling has been met, a gloss
-// that's new has help.
+// that's new for it has help, even if another word has had that gloss.
 pub proof fn a_new_sense_has_help(lessons: [Story], pace: Pace, lesson: Size, at: Size) {
   require lesson < lessons.size and at < lessons[lesson].marks.size
 
-  spec gloss = lessons[lesson].marks[at].gloss
+  spec sense = lessons[lesson].marks[at]
 
-  require every mark in lessons[lesson].marks[..at] { not look_alike(mark.gloss, gloss) }
+  require every mark in lessons[lesson].marks[..at] { not is_same_sense(mark, sense) }
   require every story in lessons[..lesson] {
-    every mark in story.marks { not look_alike(mark.gloss, gloss) }
+    every mark in story.marks { not is_same_sense(mark, sense) }
   }
 
   claim if plan(lessons, pace) returns help { help[lesson][at] }
+}
+
+spec fn is_same_sense(a: Mark, b: Mark) -> Bool {
+  look_alike(a.form, b.form) and look_alike(a.gloss, b.gloss)
 }
