@@ -16,6 +16,15 @@ SPEC.md leaves these to the program. Where there was a choice, it errs toward gi
   now it's punctuation, even if another mark covers it. So `[ama||x]:` prints as `ama [x]:`, and a
   sign belongs inside the mark, as in `[ama:||x]`. The alternative is to treat both like an
   apostrophe, so that a question would end `ama? [ama = x]`.
+- **Is a word that's hyphenated across two lines one word?** For now it's two, since a prefix may be
+  written with a hyphen too. So help for a mark in the first half goes at the end of that line. The
+  alternative is to wait for the second half.
+- **Should invisible characters be ignored in a mark?** For now a soft hyphen or a zero-width space,
+  as pasted text may have, counts like a letter. So it makes a second entry that looks like the
+  first and has its own help, and a gloss that has nothing else is accepted. The alternative is to
+  ignore them when comparing, and to refuse such a gloss.
+- **Where do Latin letters outside a to z go in the glossary?** For now ł, ŋ, ə and the like come
+  after z. The alternative is an alphabet that the teachers give.
 
 ## Rules that must always hold
 1. My story is printed exactly as I spelled it, and help never cuts a word in two.
