@@ -86,8 +86,8 @@ Proved, for any stories and settings:
 - **Readers.** A reader is its whole story, in order, with nothing added but that help, a heading
   and a last line break if it had none. Each piece of help has its own mark's gloss, and its words
   and dictionary form where they're needed. It goes at the end of the word in which the mark ends,
-  so never just before a syllable, a Latin letter, an accent or an apostrophe. It's only put just
-  before a `:`, `?` or `)` where a mark ends.
+  so never just before a syllable, a Latin letter, an accent or an apostrophe. Nor does it go just
+  before a `:`, `?` or `)`, unless a mark ends there.
 - **The glossary.** It has one line for each entry that has been met, with the form, gloss and
   lesson of its first mark, and the right count. It has one for each other spelling of an entry, and
   no more.
