@@ -36,8 +36,8 @@ pub spec fn Mark.spelling(self, text: [u8]) -> [u8] {
 }
 
 // `text` is the story without its markup. The marks are in the order in which they end, so a phrase
-// comes after the words inside it.
-pub type Story { pub readonly text: Text, pub readonly marks: List<Mark> }
+// comes after the words inside it. `source` is the file, less any byte-order mark.
+pub type Story { pub readonly text: Text, pub readonly marks: List<Mark>, source: Text }
   claim every mark in @marks { mark.start < mark.end <= @text.size }
   claim every at in 1..@marks.size { @marks[at - 1].end <= @marks[at].end }
 
@@ -50,6 +50,30 @@ pub fn Story.next_mark_end(self, from: Size) -> Size? {
   claim every mark in @marks { mark.end < from or (result is some(end) and end <= mark.end) }
 
   @marks.get(@marks.partition_point(mark => mark.end < from))?.end
+}
+
+// Returns where each byte of the text is in the story's file. An escaped one is at its \.
+pub fn Story.positions(self) -> List<scan.Position> {
+  var found = List<scan.Position>(), line = 1, column = 1
+  var is_in_words = true, is_escaped = false
+  for c in @source.chars {
+    if is_escaped {
+      is_escaped = false
+    } else if c is '[' | '|' | ']' {
+      is_in_words = c != '|'
+    } else {
+      is_escaped = c == '\\'
+      if is_in_words { found.grow_by(c.utf8_size(), scan.Position { line, column }) }
+    }
+
+    column += 1
+    if c == '\n' {
+      line += 1
+      column = 1
+    }
+  }
+
+  found
 }
 
 pub table Problem | message: Str {
@@ -108,7 +132,7 @@ pub fn parse(source: Str) -> Story {
       fail mistake(input, open.bracket, :too_few_parts)
     } else {
       if open_marks.first() is some(open) { fail mistake(input, open.bracket, :never_closed) }
-      return Story { text, marks }
+      return Story { text, marks, source: input.text }
     }
   }
 }

@@ -32,7 +32,7 @@ test "an accent is kept as it was typed, though the entry is the same" {
 }
 
 expect parse("\u{feff}a\r\n\r\n\tb ").text == "a\r\n\r\n\tb "
-expect parse("") == Story { text: "", marks: [] }
+expect parse("") == Story { text: "", marks: [], source: "" }
 expect marks_in(`[\[a\]|b\|c|d\\]`) == [`[a]/b|c/d\`]
 
 test "each mistake is named, with its place" {
@@ -91,6 +91,28 @@ test "the first mistake is placed by line and character, whatever is around it" 
   column = (before.split('\n').last() else "").char_count() + 1
   _ = parse(source) catch e {
     expect e == Mistake { problem: first.problem, line, column }
+    return
+  }
+
+  panic("the mistake was accepted")
+}
+
+test "the text is placed in its file, past the markup" {
+  story = parse("\u{feff}[Ꭰ|b\\]|c\r\nd]\\[e\n\t[f||g]")
+  expect story.text == "Ꭰ[e\n\tf"
+  expect story.positions().map(place => "{place.line}:{place.column}").join(" ")
+    == "1:2 1:2 1:2 2:3 2:5 2:6 3:1 3:3"
+}
+
+test "a word is placed just where a mistake would be" (steps: List<Step>, more: Text) {
+  before = Course(steps, 1, 1).sources.join("") + escaped(more)
+  story = parse("{before}x")
+  positions = story.positions()
+  expect positions.size == story.text.size
+
+  scan.Position { line, column } = positions[positions.size - 1]
+  _ = parse("{before}]") catch e {
+    expect e == Mistake { problem: :never_opened, line, column }
     return
   }
 
