@@ -69,6 +69,13 @@ pub fn is_one_word(text: Str) -> Bool {
   not text.char_list().any(is_word_break)
 }
 
+// Whether the character belongs to a word wherever it stands. Digits and apostrophes do too.
+pub fn is_letter(c: Char) -> Bool {
+  claim result == (kind_of(Int(c)) == :letter)
+
+  not is_word_break(c) and not is_outer_punctuation(c)
+}
+
 fn is_word_break(c: Char) -> Bool {
   claim result == (kind_of(Int(c)) == :word_break)
 

@@ -6,6 +6,7 @@ import io
 import ./booklet
 import ./fading { Count, Pace }
 import ./stories { Story }
+import ./unmarked
 
 // Turns annotated stories into readers whose help fades. Name the stories in lesson order, and mark
 // words in them as [words|dictionary form|gloss].
@@ -14,6 +15,7 @@ data Options {
   times: Count = 3,    // give help the first N times that an entry appears
   absence: Count = 3,  // give help again after N lessons in a row without the entry
   lesson: Count?,      // print only lesson N, with the glossary up to there
+  unmarked: Bool,      // list the words that still need a mark, in place of the readers
 } where (lesson else 1) <= files.size, "--lesson is past the last story"
 
 type Files = List<cli.File> where it.size > 0
@@ -83,6 +85,12 @@ fn read_stories(files: [cli.File]) -> List<Story> {
   lessons
 }
 
+fn unmarked_words(lessons: [Story], options: Options) -> Text {
+  names = options.files.map(file => copy file.text())
+  number = options.lesson else return unmarked.list(lessons, names)
+  unmarked.list(lessons[number - 1..number], names[number - 1..number])
+}
+
 fn main() -> u8 {
   // Nothing is printed if a story has a mistake or can't be read.
   claim before io.write_stdout(_) { stories.parse never failed and io.read_text never failed }
@@ -110,7 +118,9 @@ fn main() -> u8 {
   options = cli.read<Options>("readers") catch e { return cli.report(e) }
   lessons = read_stories(options.files) catch refused { return refused.exit_code }
   pace = Pace { times: options.times, absence: options.absence }
-  output = if options.lesson is some(number) {
+  output = if options.unmarked {
+    unmarked_words(lessons, options)
+  } else if options.lesson is some(number) {
     booklet.of(lessons[..number], pace, first: number - 1)
   } else {
     booklet.of(lessons, pace)
@@ -124,6 +134,8 @@ fn main() -> u8 {
 }
 
 spec fn is_asked_for(output: [u8], lessons: [Story], options: Options) -> Bool {
+  if options.unmarked { return output == unmarked_words(lessons, options) }
+
   pace = Pace { times: options.times, absence: options.absence }
   number = options.lesson else return booklet.is_booklet(output, lessons, pace, 0)
   number <= lessons.size and booklet.is_booklet(output, lessons[..number], pace, number - 1)

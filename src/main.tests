@@ -166,3 +166,36 @@ test "output that's lost is reported" with scenarios {
     expect process.wait_for_exit(1m) == 3
   })
 }
+
+fn write_stories_with_gaps() {
+  write_file("1.txt", "1. ᎩᏟ [ᎠᎹ||water] ᎤᏚᎵᎭ.\n[ᎣᏍᏓ ᏑᎾᎴᎢ||good morning]! Wado.\n")
+  write_file("2.txt", "[ᎩᏟ||dog] ᎠᎹ ᎤᏚᎵᎭ, “wado” ᎩᏟ.\nᎣᏍᏓ ᏑᎾᎴᎢ! ᎣᏍᏓ [ᎠᎹ||water]Ᏹ.\n")
+}
+
+test "--unmarked lists and counts only the chosen lesson's words" with scenarios {
+  with_tool(() => {
+    write_stories_with_gaps()
+    expect run_command("--unmarked --lesson 2 1.txt 2.txt") == CommandResult {
+      stdout: """
+        2.txt:1:11: ᎠᎹ (1 time)
+        2.txt:1:14: ᎤᏚᎵᎭ (1 time)
+        2.txt:1:21: wado (1 time)
+        2.txt:1:27: ᎩᏟ (1 time)
+        2.txt:2:1: ᎣᏍᏓ (2 times)
+        2.txt:2:5: ᏑᎾᎴᎢ (1 time)
+
+        """,
+    }
+
+    expect run_command("--unmarked --lesson 1 ./1.txt 2.txt").stdout
+      == "./1.txt:1:4: ᎩᏟ (1 time)\n./1.txt:1:19: ᎤᏚᎵᎭ (1 time)\n./1.txt:2:27: Wado (1 time)\n"
+  })
+}
+
+test "--unmarked prints nothing if all is marked, and stops at a mistake" with scenarios {
+  with_tool(() => {
+    expect run_command("--unmarked water salt") == CommandResult {}
+    expect run_command("--unmarked --lesson 1 water unglossed")
+      == CommandResult { exit_code: 1, stderr: "unglossed:1:1: this mark has no gloss\n" }
+  })
+}
