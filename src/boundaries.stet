@@ -63,6 +63,22 @@ pub fn is_word_start(text: Str, at: Size) -> Bool {
   true
 }
 
+// Whether there's a word from `start` to `end`, and neither of those is inside one.
+pub fn is_whole_words(text: Str, start: Size, end: Size) -> Bool {
+  has_letter(text[start..end]) and not is_inside_word(text, start) and not is_inside_word(text, end)
+}
+
+pub fn has_letter(text: Str) -> Bool { text.chars.any(is_letter) }
+
+fn is_inside_word(text: Str, at: Size) -> Bool {
+  for next in at..text.size {
+    (c, _) = text.bytes.decode_char(next) else continue
+    if not is_outer_punctuation(c) { return is_letter(c) and not is_word_start(text, at) }
+  }
+
+  false
+}
+
 pub fn is_one_word(text: Str) -> Bool {
   claim result == has_no_break(utf8_chars(text))
 
