@@ -22,6 +22,9 @@ pub proof fn entries_are_senses(a: Mark, b: Mark) {
   claim (a.entry == b.entry) == (look_alike(a.form, b.form) and look_alike(a.gloss, b.gloss))
 }
 
+// Returns a mark with the same form and gloss, for other words.
+pub fn Mark.moved_to(self, start: Size, end: Size) -> Mark { Mark { ..self, start, end } }
+
 // Returns the words that the mark covers in its story's text, on one line.
 pub fn Mark.words(self, text: Str) -> Text {
   claim result == @spelling(text)
@@ -50,6 +53,16 @@ pub fn Story.next_mark_end(self, from: Size) -> Size? {
   claim every mark in @marks { mark.end < from or (result is some(end) and end <= mark.end) }
 
   @marks.get(@marks.partition_point(mark => mark.end < from))?.end
+}
+
+// Returns the story with more marks. Of those that end together, the shorter comes first.
+pub fn Story.with_marks(self, more: [Mark]) -> Story {
+  require every mark in more { mark.start < mark.end <= @text.size }
+
+  var marks = copy @marks
+  marks.extend(more)
+  marks.sort_by(mark => (mark.end, -mark.start))
+  Story { ..self, marks }
 }
 
 // Returns where each byte of the text is in the story's file. An escaped one is at its \.

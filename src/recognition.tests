@@ -1,0 +1,56 @@
+import ./stories
+
+// Lists the last story's marks as "words=gloss", or else each ambiguity.
+fn marks_in(sources: [Str]) -> List<Text> {
+  marked = mark_all(sources.map(source => stories.parse(source))) catch Ambiguous(found) {
+    return found.places.map(place => {
+      at = "{place.lesson}:{place.position.line}:{place.position.column}"
+      "{at} {place.words}={place.senses.map(sense => sense.gloss).join("|")}"
+    })
+  }
+
+  story = marked[marked.size - 1]
+  story.marks.map(mark => "{mark.words(story.text)}={mark.gloss}")
+}
+
+test "a mark holds for all of its story, and for later ones" {
+  expect marks_in(["Ama [ama||x] ama"]) == ["Ama=x", "ama=x", "ama=x"]
+  expect marks_in(["[ama||x]", "", "(ama)"]) == ["ama=x"]
+  expect marks_in(["ama [ama||x]", "[ama||y]"]) == ["ama=y"]
+}
+
+test "a phrase's words may be parted by spaces or a line break, and nothing else" {
+  expect marks_in(["[a b||x]", "a{each(" \t\u{a0}", "\n", " \r\n ")}b"]) == ["a b=x"]
+  expect marks_in(["[a b||x]", "a{each("\n\n", "\r\n\u{a0}\r\n", ", ", "—", "")}b"]).is_empty()
+}
+
+test "a phrase's punctuation has to be spaced as it was taught" {
+  expect marks_in(["[a, b||x] [«\u{a0}c»||y]", "a,\nb a ,b «c» «\n\nc» « c»"])
+    == ["a, b=x", "« c»=y"]
+}
+
+test "phrases overlap and hold words, and the shorter of two that end together is first" {
+  expect marks_in(["[a b||x] [b c||y] [c||z]", "a b c"]) == ["a b=x", "c=z", "b c=y"]
+  expect marks_in(["[b c||y] [c||z]", "[a b c||w]"]) == ["c=z", "b c=y", "a b c=w"]
+}
+
+test "a written mark wins, unless it's a longer phrase around it all" {
+  lesson = "[a b||x] [ama||y] [gili:||z]"
+  expect marks_in([lesson, "[a||w] b"]) == ["a=w"]
+  expect marks_in([lesson, "a [b c||w]"]) == ["b c=w"]
+  expect marks_in([lesson, "[“a b!”||w] [ama:||w]"]) == ["“a b!”=w", "ama:=w"]
+  expect marks_in([lesson, "[c [a||v]ma||w]"]) == ["a=v", "c ama=w"]
+  expect marks_in([lesson, "[c gili||w]:"]) == ["c gili=w"]
+  expect marks_in([lesson, "[ama c||w]d"]) == ["ama=y", "ama c=w"]
+  expect marks_in([lesson, "ama[?||w]"]) == ["ama=y", "?=w"]
+}
+
+test "two spellings of one entry are one appearance" {
+  expect marks_in(["[ama||x] [ama:|ama|x] [(ama|ama|x]", "(ama: (ama"]) == ["ama:=x", "(ama=x"]
+}
+
+test "every place that two entries fit is reported, in order" {
+  expect marks_in(["a\n[a||x] [a b||z]", "a b\n[a||y] [a b||w]", "[c a||v]"])
+    == ["1:1:1 a=x|y", "1:1:1 a b=z|w", "1:2:9 a=x|y", "2:1:4 a=x|y"]
+  expect marks_in(["[ama||x] [ama:||y] [(ama|ama|x]\nama (ama:"]) == ["0:2:5 (ama:=x|y"]
+}
