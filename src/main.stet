@@ -5,6 +5,7 @@ import cli
 import io
 import ./booklet
 import ./fading { Count, Pace }
+import ./recognition
 import ./stories { Story }
 import ./unmarked
 
@@ -15,6 +16,7 @@ data Options {
   times: Count = 3,    // give help the first N times that an entry appears
   absence: Count = 3,  // give help again after N lessons in a row without the entry
   lesson: Count?,      // print only lesson N, with the glossary up to there
+  mark_once: Bool,     // recognize unmarked words from the marks in that story and earlier ones
   unmarked: Bool,      // list the words that still need a mark, in place of the readers
 } where (lesson else 1) <= files.size, "--lesson is past the last story"
 
@@ -85,6 +87,18 @@ fn read_stories(files: [cli.File]) -> List<Story> {
   lessons
 }
 
+fn recognize(written: [Story], files: [cli.File]) -> List<Story> {
+  recognition.mark_all(written) catch ambiguous {
+    for place in ambiguous.places {
+      at = "{files[place.lesson].text()}:{place.position.line}:{place.position.column}"
+      senses = place.senses.map(sense => "[{sense.form}: {sense.gloss}]").join(" or ")
+      io.print_error("{at}: {place.words} needs a mark here, since it could be {senses}")
+    }
+
+    fail Refused { exit_code: exit_mistake }
+  }
+}
+
 fn unmarked_words(lessons: [Story], options: Options) -> Text {
   names = options.files.map(file => copy file.text())
   number = options.lesson else return unmarked.list(lessons, names)
@@ -116,7 +130,11 @@ fn main() -> u8 {
   claim never uses Stdout except [io.write_stdout, cli.read, cli.report]
 
   options = cli.read<Options>("readers") catch e { return cli.report(e) }
-  lessons = read_stories(options.files) catch refused { return refused.exit_code }
+  var lessons = read_stories(options.files) catch refused { return refused.exit_code }
+  if options.mark_once {
+    lessons = recognize(lessons, options.files) catch refused { return refused.exit_code }
+  }
+
   pace = Pace { times: options.times, absence: options.absence }
   output = if options.unmarked {
     unmarked_words(lessons, options)

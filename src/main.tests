@@ -199,3 +199,185 @@ test "--unmarked prints nothing if all is marked, and stops at a mistake" with s
       == CommandResult { exit_code: 1, stderr: "unglossed:1:1: this mark has no gloss\n" }
   })
 }
+
+test "recognized words are helped, fade and come back like marked ones" with scenarios {
+  with_tool(() => {
+    write_file("1.txt", "ᎠᎹ\n\n[ᎠᎹ||water] [ᎠᏆᏚᎵᎭ|ᎤᏚᎵᎭ|wants]. ᎠᎹ!\n")
+    write_file("2.txt", "“ᎠᏆᏚᎵᎭ.” ᎩᏟ ᎤᏚᎵᎭ.\n")
+    write_file("3.txt", "[ᎩᏟ||dog]—ᎠᎹ, ᎠᎹ ᎠᏆᏚᎵᎭ.\n")
+    expect run_command("--mark-once --times 2 --absence 1 1.txt 2.txt 3.txt") == CommandResult {
+      stdout: """
+        Lesson 1
+        ========
+
+        ᎠᎹ [water]
+
+        ᎠᎹ [water] ᎠᏆᏚᎵᎭ [ᎤᏚᎵᎭ: wants]. ᎠᎹ!
+
+        Lesson 2
+        ========
+
+        “ᎠᏆᏚᎵᎭ [ᎤᏚᎵᎭ: wants].” ᎩᏟ ᎤᏚᎵᎭ.
+
+        Lesson 3
+        ========
+
+        ᎩᏟ [dog]—ᎠᎹ [water], ᎠᎹ ᎠᏆᏚᎵᎭ.
+
+        Glossary through lesson 3
+        =========================
+
+        ᎠᎹ: water (from lesson 1, met 5 times)
+        ᎠᏆᏚᎵᎭ → ᎤᏚᎵᎭ: wants
+        ᎤᏚᎵᎭ: wants (from lesson 1, met 3 times)
+        ᎩᏟ: dog (from lesson 3, met 1 time)
+
+        """,
+    }
+  })
+}
+
+test "--mark-once knows a word in another case, but not a part of one" with scenarios {
+  with_tool(() => {
+    write_file(
+      "1.txt",
+      "[ama||water] [áma|a:ma|salt] [gili:||dog] [tsi||I]sa.\nAma áma? amayi gili gili: tsi [a||he]ma.\n",
+    )
+    expect run_command("--mark-once --times 9 1.txt") == CommandResult {
+      stdout: """
+        Lesson 1
+        ========
+
+        ama [water] áma [a:ma: salt] gili: [dog] tsisa [tsi = I].
+        Ama [ama: water] áma [a:ma: salt]? amayi gili gili: [dog] tsi ama [a = he].
+
+        Glossary through lesson 1
+        =========================
+
+        a: he (from lesson 1, met 1 time)
+        a:ma: salt (from lesson 1, met 2 times)
+        ama: water (from lesson 1, met 2 times)
+        áma → a:ma: salt
+        gili:: dog (from lesson 1, met 2 times)
+        tsi: I (from lesson 1, met 1 time)
+
+        """,
+    }
+  })
+}
+
+test "--mark-once knows phrases, and the words inside them" with scenarios {
+  with_tool(() => {
+    write_file("1.txt", "[[osda||good] sunalei||good morning]. [sunalei igohida||all morning].\n")
+    write_file(
+      "2.txt",
+      "osda\n\nsunalei. osda, sunalei. osda\nsunalei igohida.\n[osda||good] sunalei. [osda svhiyei||good evening].\n",
+    )
+    expect run_command("--mark-once --times 9 --lesson 2 1.txt 2.txt") == CommandResult {
+      stdout: """
+        Lesson 2
+        ========
+
+        osda [good]
+
+        sunalei. osda [good], sunalei. osda [good]
+        sunalei [osda sunalei = good morning] igohida [sunalei igohida = all morning].
+        osda [good] sunalei. osda [good] svhiyei [osda svhiyei = good evening].
+
+        Glossary through lesson 2
+        =========================
+
+        osda: good (from lesson 1, met 6 times)
+        osda sunalei: good morning (from lesson 1, met 2 times)
+        osda svhiyei: good evening (from lesson 2, met 1 time)
+        sunalei igohida: all morning (from lesson 1, met 2 times)
+
+        """,
+    }
+  })
+}
+
+test "a later sense doesn't reach back to earlier lessons" with scenarios {
+  with_tool(() => {
+    write_file("1.txt", "[ᎠᎹ||water].\n")
+    write_file("2.txt", "ᎠᎹ.\n")
+    write_file("3.txt", "[ᎠᎹ||salt], [ᎠᎹ||water].\n")
+    expect run_command("--mark-once 1.txt 2.txt 3.txt") == CommandResult {
+      stdout: """
+        Lesson 1
+        ========
+
+        ᎠᎹ [water].
+
+        Lesson 2
+        ========
+
+        ᎠᎹ [water].
+
+        Lesson 3
+        ========
+
+        ᎠᎹ [salt], ᎠᎹ [water].
+
+        Glossary through lesson 3
+        =========================
+
+        ᎠᎹ: salt (from lesson 3, met 1 time)
+        ᎠᎹ: water (from lesson 1, met 3 times)
+
+        """,
+    }
+  })
+}
+
+test "--unmarked leaves out what --mark-once recognizes" with scenarios {
+  with_tool(() => {
+    write_stories_with_gaps()
+    expect run_command("--unmarked --mark-once 1.txt 2.txt") == CommandResult {
+      stdout: """
+        1.txt:1:4: ᎩᏟ (1 time)
+        1.txt:1:19: ᎤᏚᎵᎭ (2 times)
+        1.txt:2:27: Wado (2 times)
+        2.txt:2:11: ᎣᏍᏓ (1 time)
+
+        """,
+    }
+  })
+}
+
+test "words that two entries fit stop the run, even after the chosen lesson" with scenarios {
+  with_tool(() => {
+    write_file("1.txt", "[ᎠᎹ||water].\n")
+    write_file("2.txt", "ᎠᎹ.\n[ᎠᎹ||salt], ᎠᎹ.\n")
+    expect run_command("--mark-once {each("--lesson 1", "--unmarked")} 1.txt 2.txt")
+      == CommandResult {
+        exit_code: 1,
+        stderr: """
+          2.txt:1:1: ᎠᎹ needs a mark here, since it could be [ᎠᎹ: water] or [ᎠᎹ: salt]
+          2.txt:2:13: ᎠᎹ needs a mark here, since it could be [ᎠᎹ: water] or [ᎠᎹ: salt]
+
+          """,
+      }
+  })
+}
+
+test "a sign that may be punctuation or part of a word is never guessed at" with scenarios {
+  with_tool(() => {
+    write_file("1.txt", "[ama||water] [ama:||salt]\nama ama:\n")
+    expect run_command("--mark-once 1.txt") == CommandResult {
+      exit_code: 1,
+      stderr: "1.txt:2:5: ama: needs a mark here, since it could be [ama: water] or [ama:: salt]\n",
+    }
+
+    write_file("1.txt", "[ama||water] [ama:||salt]\nama {each("[ama||water]:", "[ama:||salt]")}\n")
+    expect run_command("--mark-once 1.txt").exit_code == 0
+  })
+}
+
+test "a wrong mark or an unreadable file is reported in place of an ambiguity" with scenarios {
+  with_tool(() => {
+    write_file("bare", "ᎠᎹ")
+    files = "water salt bare {each("unglossed", "missing")}"
+    expect run_command("--mark-once {files}") == run_command(files)
+  })
+}
