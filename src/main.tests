@@ -1,6 +1,7 @@
 // These tests run the real main on a simulated machine.
 import sim
 import server/scenarios { CommandResult, run_command, start_command, write_file }
+import ./drafts { Strokes }
 import ./model { Course, Few, Step }
 
 // Runs a test's commands on a machine that has a few stories.
@@ -379,5 +380,41 @@ test "a wrong mark or an unreadable file is reported in place of an ambiguity" w
     write_file("bare", "ᎠᎹ")
     files = "water salt bare {each("unglossed", "missing")}"
     expect run_command("--mark-once {files}") == run_command(files)
+  })
+}
+
+// Saves each story under the number of its lesson, from 0, and returns those names.
+fn write_drafts(course: [drafts.Draft]) -> List<Text> {
+  for lesson, draft in course { write_file("{lesson}", draft.source) }
+  List.filled_by(course.size, lesson => "{lesson}")
+}
+
+test "--unmarked lists what the model does" (strokes: Strokes, is_marked_once: Bool)
+    with scenarios {
+  course = drafts.typed(strokes)
+  expected = drafts.expected(course, is_marked_once)
+  with_tool(() => {
+    option = if is_marked_once { "--mark-once " } else { "" }
+    result = run_command("--unmarked {option}{write_drafts(course).join(" ")}")
+    if expected.ambiguities.is_empty() {
+      expect result == CommandResult { stdout: expected.unmarked }
+    } else {
+      expect result.exit_code == 1 and result.stdout == ""
+      expect result.stderr.count("\n") == expected.ambiguities.size
+    }
+  })
+}
+
+test "adding later stories leaves the first lessons as they were" (first: Strokes, later: Strokes)
+    with scenarios {
+  earlier = drafts.typed(first)
+  course = earlier + drafts.typed(later)
+  if not drafts.expected(course, is_marked_once: true).ambiguities.is_empty() { return }
+
+  with_tool(() => {
+    names = write_drafts(course)
+    before = run_command("--mark-once {names[..earlier.size].join(" ")}").stdout
+    (readers, some(_)) = before.cut_text("Glossary") else panic("there's no glossary")
+    expect run_command("--mark-once {names.join(" ")}").stdout.starts_with(readers)
   })
 }

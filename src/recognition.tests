@@ -1,3 +1,4 @@
+import ./drafts { Strokes }
 import ./stories
 
 // Lists the last story's marks as "words=gloss", or else each ambiguity.
@@ -53,4 +54,21 @@ test "every place that two entries fit is reported, in order" {
   expect marks_in(["a\n[a||x] [a b||z]", "a b\n[a||y] [a b||w]", "[c a||v]"])
     == ["1:1:1 a=x|y", "1:1:1 a b=z|w", "1:2:9 a=x|y", "2:1:4 a=x|y"]
   expect marks_in(["[ama||x] [ama:||y] [(ama|ama|x]\nama (ama:"]) == ["0:2:5 (ama:=x|y"]
+}
+
+test "what's recognized or reported matches the model" (strokes: Strokes) {
+  course = drafts.typed(strokes)
+  expected = drafts.expected(course, is_marked_once: true)
+  marked = mark_all(course.map(draft => stories.parse(draft.source))) catch Ambiguous(found) {
+    expect expected.ambiguities == found.places.map(place => {
+      glosses = place.senses.map(sense => sense.gloss)
+      "{place.lesson}:{place.position.line}:{place.position.column} {place.words} {glosses}"
+    })
+
+    return
+  }
+
+  expect expected.ambiguities.is_empty()
+  expect expected.marks
+    == marked.map(story => story.marks.map(mark => "{mark.start}..{mark.end} {mark.gloss}"))
 }

@@ -1,0 +1,204 @@
+// Writes out generated stories that are only partly marked, and says slowly what's recognized in
+// them, by trying every mark on every stretch of text. This uses none of the program's code.
+
+pub type Kind = letter | sign | dash | space
+
+// `same_as` is what the symbol is compared by.
+pub table Symbol | source: Str | text: Str  | same_as: Str | kind: Kind {
+  a              | "a"         | "a"        | "a"          | :letter
+  capital        | "A"         | "A"        | "a"          | :letter
+  syllable       | "Ꭰ"         | "Ꭰ"        | "Ꭰ"          | :letter
+  accent         | "\u{e1}"    | "\u{e1}"   | "\u{e1}"     | :letter
+  split_accent   | "A\u{301}"  | "A\u{301}" | "\u{e1}"     | :letter
+  escape         | `\|`        | "|"        | "|"          | :letter
+  colon          | ":"         | ":"        | ":"          | :sign
+  quote          | "“"         | "“"        | "“"          | :sign
+  dash           | "—"         | "—"        | "—"          | :dash
+  space          | " "         | " "        | " "          | :space
+  line           | "\r\n"      | "\r\n"     | " "          | :space
+}
+
+// Any story can be typed with `symbol`, `open` and `close`. The others make matches likelier.
+pub type Stroke =
+  | symbol(Symbol)
+  | open
+  | close(is_new_sense: Bool)
+  | word(Symbol)
+  | marked_word(Symbol)
+  | two_words(is_marked: Bool, Symbol)
+  | next_lesson
+
+pub type Strokes = List<Stroke> where it.size <= 30
+
+data Cell { symbol: Symbol, line: Int, column: Int }
+
+// Covers the cells from `start` up to `end`.
+data Stretch { start: Int, end: Int, gloss: Text }
+
+pub type Draft {
+  pub readonly source: Text = "",
+  cells: List<Cell> = [],
+  marks: List<Stretch> = [],
+  open: List<Int> = [],
+}
+
+pub fn typed(strokes: [Stroke]) -> List<Draft> {
+  var drafts = List<Draft>(), draft = Draft {}
+  for stroke in strokes + [Stroke.next_lesson] {
+    draft.press(stroke)
+    if stroke is :next_lesson { drafts.push(replace(edit draft, Draft {})) }
+  }
+
+  drafts
+}
+
+fn Draft.press(edit self, stroke: Stroke) {
+  match stroke {
+    :symbol(symbol) => {
+      column = (@source.split('\n').last() else "").char_count() + 1
+      @cells.push(Cell { symbol, line: @source.count("\n") + 1, column })
+      @source.add(symbol.source)
+    }
+    :open => {
+      @open.push(@cells.size)
+      @source.add("[")
+    }
+    :close(is_new_sense) => @close(is_new_sense)
+    :word(symbol) => @press_all([:symbol(symbol), :symbol(:space)])
+    :marked_word(symbol) => @press_all([:open, :symbol(symbol), :close(false), :symbol(:space)])
+    :two_words(is_marked, gap) => {
+      if is_marked { @press(:open) }
+      @press_all([:symbol(:a), :symbol(gap), :symbol(:space), :symbol(:a)])
+      if is_marked { @close(false) }
+      @press(:symbol(:space))
+    }
+    :next_lesson => while not @open.is_empty() { @close(false) }
+  }
+}
+
+fn Draft.press_all(edit self, strokes: [Stroke]) {
+  for stroke in strokes { @press(stroke) }
+}
+
+// Unless it's a new sense, the gloss depends only on the letters, so that most places have one.
+fn Draft.close(edit self, is_new_sense: Bool) {
+  from = @open.pop() else return
+  if @cells[from..].all(cell => cell.symbol.kind == :space) { @press(:symbol(:a)) }
+
+  visible = indexes(from, @cells.size).filter(at => @kind(at) != :space)
+  letters = visible.count(at => @kind(at) == :letter)
+  gloss = if is_new_sense { "new" } else { "{letters}" }
+  @marks.push(Stretch { start: visible[0], end: visible[visible.size - 1] + 1, gloss })
+  @source.add("|f|{gloss}]")
+}
+
+fn indexes(from: Int, to: Int) -> List<Int> { List.filled_by(to - from, at => from + at) }
+
+fn Draft.kind(self, at: Int) -> Kind { @cells.get(at)?.symbol.kind else :space }
+
+fn Draft.text(self, from: Int, to: Int) -> Text {
+  @cells[from..to].map(cell => cell.symbol.text).join("")
+}
+
+fn Draft.spelling(self, from: Int, to: Int) -> Text {
+  @cells[from..to].map(cell => cell.symbol.same_as).join("").words().list().join(" ")
+}
+
+fn Draft.place(self, at: Int) -> Text { "{@cells[at].line}:{@cells[at].column}" }
+
+// Letters are in one word if there's no space or dash between them.
+fn Draft.words(self) -> List<(Int, Int)> {
+  indexes(0, @cells.size).split_where(at => @kind(at) is :space | :dash).filter_map(run => {
+    letters = run.filter(at => @kind(at) == :letter)
+    (try letters.first(), (try letters.last()) + 1)
+  })
+}
+
+fn overlaps(stretch: Stretch, from: Int, to: Int) -> Bool {
+  stretch.start < to and from < stretch.end
+}
+
+fn Draft.words_in(self, stretch: Stretch) -> List<(Int, Int)> {
+  @words().filter(word => overlaps(stretch, word.0, word.1))
+}
+
+fn Draft.is_whole(self, stretch: Stretch) -> Bool {
+  words = @words_in(stretch)
+  words.size > 0 and words.all(word => stretch.start <= word.0 and word.1 <= stretch.end)
+}
+
+fn Draft.is_open_to(self, fit: Stretch) -> Bool {
+  @is_whole(fit)
+    and not @text(fit.start, fit.end).replace(" ", "").contains("\r\n\r\n")
+    and @marks.filter(mark => overlaps(mark, fit.start, fit.end)).all(mark => {
+      mark.start <= fit.start and fit.end <= mark.end and @words_in(mark).size > @words_in(fit).size
+    })
+}
+
+// Returns what fits each run of words in the last of the drafts, in order.
+fn fits_by_place(drafts: [Draft]) -> List<List<Stretch>> {
+  taught = drafts.flat_map(past => {
+    past.marks
+      .filter(mark => past.is_whole(mark))
+      .map(mark => (past.spelling(mark.start, mark.end), mark.gloss))
+  })
+
+  draft = drafts[drafts.size - 1]
+  visible = indexes(0, draft.cells.size).filter(at => draft.kind(at) != :space)
+  var fits = List<Stretch>()
+  for at, start in visible {
+    for last in visible[at..] {
+      here = draft.spelling(start, last + 1)
+      for (spelling, gloss) in taught {
+        fit = Stretch { start, end: last + 1, gloss }
+        if spelling == here and draft.is_open_to(fit) { fits.push(fit) }
+      }
+    }
+  }
+
+  fits.sorted_by(fit => draft.words_in(fit)).group_by(fit => draft.words_in(fit)).values()
+}
+
+// Marks are "start..end gloss", in bytes. Ambiguities are "lesson:line:column words glosses".
+// `unmarked` is the listing for files that are named by their lessons.
+pub data Expected { marks: List<List<Text>>, ambiguities: List<Text>, unmarked: Text }
+
+pub fn expected(drafts: [Draft], is_marked_once: Bool) -> Expected {
+  var all_marks = List<List<Text>>(), ambiguities = List<Text>(), bare = List<(Text, Text)>()
+  for lesson, draft in drafts {
+    var marks = copy draft.marks
+    places = if is_marked_once { fits_by_place(drafts[..lesson + 1]) } else { [] }
+    for fits in places {
+      end = fits.map(fit => fit.end).sorted()[fits.size - 1]
+      glosses = Set.of(fits.map(fit => fit.gloss)).keys()
+      if glosses.size == 1 {
+        marks.push(fits.filter(fit => fit.end == end)[0])
+      } else {
+        words = draft.text(fits[0].start, end).words().list().join(" ")
+        ambiguities.push("{lesson}:{draft.place(fits[0].start)} {words} {glosses}")
+      }
+    }
+
+    all_marks.push(marks.sorted_by(mark => (mark.end, mark.end - mark.start)).map(mark => {
+      "{draft.text(0, mark.start).size}..{draft.text(0, mark.end).size} {mark.gloss}"
+    }))
+
+    for (from, to) in draft.words() {
+      has_letter = draft.cells[from..to].any(cell => {
+        cell.symbol.kind == :letter and cell.symbol != :escape
+      })
+
+      if has_letter and not marks.any(mark => overlaps(mark, from, to)) {
+        bare.push(
+          (draft.spelling(from, to), "{lesson}:{draft.place(from)}: {draft.text(from, to)}")
+        )
+      }
+    }
+  }
+
+  lines = bare.group_by(word => word.0).map((_, same) => {
+    "{same[0].1} ({same.size} {if same.size == 1 { "time" } else { "times" }})\n"
+  })
+
+  Expected { marks: all_marks, ambiguities, unmarked: lines.join("") }
+}
