@@ -16,6 +16,7 @@ pub table Symbol | source: Str | text: Str  | same_as: Str | kind: Kind {
   dash           | "—"         | "—"        | "—"          | :dash
   space          | " "         | " "        | " "          | :space
   line           | "\r\n"      | "\r\n"     | " "          | :space
+  blank_line     | "\n \n"     | "\n \n"    | " "          | :space
 }
 
 // Any story can be typed with `symbol`, `open` and `close`. The others make matches likelier.
@@ -25,7 +26,7 @@ pub type Stroke =
   | close(is_new_sense: Bool)
   | word(Symbol)
   | marked_word(Symbol)
-  | two_words(is_marked: Bool, Symbol)
+  | phrase_twice(marked_gap: Symbol, unmarked_gap: Symbol)
   | next_lesson
 
 pub type Strokes = List<Stroke> where it.size <= 30
@@ -66,11 +67,9 @@ fn Draft.press(edit self, stroke: Stroke) {
     :close(is_new_sense) => @close(is_new_sense)
     :word(symbol) => @press_all([:symbol(symbol), :symbol(:space)])
     :marked_word(symbol) => @press_all([:open, :symbol(symbol), :close(false), :symbol(:space)])
-    :two_words(is_marked, gap) => {
-      if is_marked { @press(:open) }
-      @press_all([:symbol(:a), :symbol(gap), :symbol(:space), :symbol(:a)])
-      if is_marked { @close(false) }
-      @press(:symbol(:space))
+    :phrase_twice(taught, bare) => {
+      @press_all([:open, :symbol(:a), :symbol(taught), :symbol(:space), :symbol(:a), :close(false)])
+      @press_all([:symbol(:space), :symbol(:a), :symbol(bare), :symbol(:space), :word(:a)])
     }
     :next_lesson => while not @open.is_empty() { @close(false) }
   }
@@ -129,7 +128,7 @@ fn Draft.is_whole(self, stretch: Stretch) -> Bool {
 
 fn Draft.is_open_to(self, fit: Stretch) -> Bool {
   @is_whole(fit)
-    and not @text(fit.start, fit.end).replace(" ", "").contains("\r\n\r\n")
+    and not @text(fit.start, fit.end).replace(" ", "").replace("\r", "").contains("\n\n")
     and @marks.filter(mark => overlaps(mark, fit.start, fit.end)).all(mark => {
       mark.start <= fit.start and fit.end <= mark.end and @words_in(mark).size > @words_in(fit).size
     })
