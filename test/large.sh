@@ -37,3 +37,40 @@ awk 'BEGIN {
 "$PROGRAM" deep > out
 expect_count 1 'ᎠᎹ [water] [water] [water]'
 expect_count 1 'met 100,000 times'
+
+# The same two shapes, with --mark-once.
+"$PROGRAM" --mark-once wide deep > out
+expect_count 2 'met 100,000 times'
+
+# The first of 200 lessons teaches 5,000 words, and 5,000 phrases that all start with one word. Each
+# of the others has 1,000 unmarked words: 250 of those phrases, and 250 words that nothing teaches.
+awk 'BEGIN {
+  for (n = 0; n < 5000; n++) printf "[ᎣᏍᏓ [Áma%d||water]||good water].\n", n > "once000"
+  for (lesson = 1; lesson < 200; lesson++) {
+    file = sprintf("once%03d", lesson)
+    for (n = 0; n < 250; n++) {
+      printf "ᎣᏍᏓ áma%d, áma%d ᎩᏟ%d. ", lesson % 20 * 250 + n, n, lesson * 250 + n > file
+    }
+    close(file)
+  }
+}'
+"$PROGRAM" --mark-once once* > out
+expect_count 4750 'good water (from lesson 1, met 11 times)'
+expect_count 250 ': water (from lesson 1, met 209 times)'
+"$PROGRAM" --mark-once --unmarked once* > out
+expect_count 49750 'once'
+expect_count 49750 ': ᎩᏟ'
+"$PROGRAM" --unmarked once* > out
+expect_count 1 'once001:1:1: ᎣᏍᏓ (49,750 times)'
+
+# A phrase of 1,000 words that nearly fits everywhere, and then 200,000 words that two entries fit.
+awk 'BEGIN { for (n = 0; n < 1000; n++) printf "a " }' > same
+same=$(awk 'BEGIN { for (n = 0; n < 200; n++) print "same" }')
+echo "[$(cat same)b||long]" > long
+"$PROGRAM" --mark-once long $same > out
+expect_count 1 'long (from lesson 1, met 1 time)'
+echo '[a||one] [a||two]' > senses
+code=0
+"$PROGRAM" --mark-once senses $same 2> out || code=$?
+[ "$code" -eq 1 ]
+expect_count 200000 '[a: one] or [a: two]'
