@@ -65,13 +65,29 @@ pub fn is_word_start(text: Str, at: Size) -> Bool {
 
 // Whether there's a word from `start` to `end`, and neither of those is inside one.
 pub fn is_whole_words(text: Str, start: Size, end: Size) -> Bool {
-  has_letter(text[start..end]) and not is_inside_word(text, start) and not is_inside_word(text, end)
+  require start <= end <= text.size
+  claim result == are_whole_words(text, start, end)
+
+  has_letter(text, start, end) and not is_inside_word(text, start) and not is_inside_word(text, end)
 }
 
-pub fn has_letter(text: Str) -> Bool { text.chars.any(is_letter) }
+pub fn has_letter(text: Str, start: Size, end: Size) -> Bool {
+  claim result == has_letter_between(text, start, end)
+
+  for at in start..end {
+    if text.bytes.decode_char(at) is some((c, _)) and is_letter(c) { return true }
+  }
+
+  false
+}
 
 fn is_inside_word(text: Str, at: Size) -> Bool {
+  require at <= text.size
+  claim result == (has_letter_before(text, at) and has_letter_after(text, at))
+
   for next in at..text.size {
+    invariant has_letter_after(text, at) == has_letter_after(text, next)
+
     (c, _) = text.bytes.decode_char(next) else continue
     if not is_outer_punctuation(c) { return is_letter(c) and not is_word_start(text, at) }
   }
@@ -145,6 +161,16 @@ pub spec fn has_letter_before(text: [u8], at: Int) -> Bool {
     :word_break => false
     :punctuation | :continuation => has_letter_before(text, at - 1)
   }
+}
+
+pub spec fn has_letter_between(text: [u8], start: Int, end: Int) -> Bool {
+  any at in start..end { kind_at(text, at) == :letter }
+}
+
+pub spec fn are_whole_words(text: [u8], start: Int, end: Int) -> Bool {
+  has_letter_between(text, start, end)
+    and not (has_letter_before(text, start) and has_letter_after(text, start))
+    and not (has_letter_before(text, end) and has_letter_after(text, end))
 }
 
 // Whether something can be put here without cutting a word or a character.

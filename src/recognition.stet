@@ -67,7 +67,7 @@ fn can_be_recognized(text: Str, span: Span, written: Coverage) -> Bool {
 fn is_longer_phrase(text: Str, mark: Span, inner: Span) -> Bool {
   mark.start <= inner.start
     and inner.end <= mark.end
-    and (has_letter(text[mark.start..inner.start]) or has_letter(text[inner.end..mark.end]))
+    and (has_letter(text, mark.start, inner.start) or has_letter(text, inner.end, mark.end))
 }
 
 fn has_blank_line(words: Str) -> Bool {

@@ -58,6 +58,7 @@ pub fn Story.next_mark_end(self, from: Size) -> Size? {
 // Returns the story with more marks. Of those that end together, the shorter comes first.
 pub fn Story.with_marks(self, more: [Mark]) -> Story {
   require every mark in more { mark.start < mark.end <= @text.size }
+  claim result.text == @text and is_permutation(result.marks, @marks + more)
 
   var marks = copy @marks
   marks.extend(more)

@@ -32,6 +32,10 @@ pub fn list(lessons: [Story], names: [Text]) -> Text {
 }
 
 fn bare_words(story: Story) -> List<Span> {
+  claim every word in result {
+    every mark in story.marks { mark.end <= word.start or word.end <= mark.start }
+  }
+
   coverage = Coverage(story)
   tokens.of(story.text).map(token => token.span).filter(span => {
     story.text[span.start..span.end].chars.any(unicode.is_letter) and coverage.over(span).is_empty()
