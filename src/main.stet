@@ -88,6 +88,12 @@ fn read_stories(files: [cli.File]) -> List<Story> {
 }
 
 fn recognize(written: [Story], files: [cli.File]) -> List<Story> {
+  claim succeeds == (recognition.mark_all never failed)
+  claim if succeeds { recognition.are_marked_up(result, written) }
+  claim if succeeds {
+    any recognition.mark_all(given) returned marked { given == written and marked == result }
+  }
+
   recognition.mark_all(written) catch ambiguous {
     for place in ambiguous.places {
       at = "{files[place.lesson].text()}:{place.position.line}:{place.position.column}"
@@ -107,13 +113,22 @@ fn unmarked_words(lessons: [Story], options: Options) -> Text {
 
 fn main() -> u8 {
   // Nothing is printed if a story has a mistake or can't be read.
-  claim before io.write_stdout(_) { stories.parse never failed and io.read_text never failed }
+  claim before io.write_stdout(_) {
+    stories.parse never failed and io.read_text never failed and recognition.mark_all never failed
+  }
 
   // What's printed is the booklet that was asked for, of the stories that were named, in order.
   claim before io.write_stdout(output) {
     any cli.read<Options>(_, _, _, _, _) returned options {
-      any read_stories(files) returned lessons {
-        files == options.files and is_asked_for(output, lessons, options)
+      any read_stories(files) returned written {
+        files == options.files
+          and if options.mark_once {
+            any recognize(_, _) returned lessons {
+              recognition.are_marked_up(lessons, written) and is_asked_for(output, lessons, options)
+            }
+          } else {
+            is_asked_for(output, written, options)
+          }
       }
     }
   }
@@ -121,8 +136,14 @@ fn main() -> u8 {
   // Good stories are never refused.
   claim if cli.read<Options> never failed
       and io.read_text never failed
-      and stories.parse never failed {
+      and stories.parse never failed
+      and recognition.mark_all never failed {
     io.write_stdout called
+  }
+
+  // Nothing is recognized, or refused as ambiguous, unless that was asked for.
+  claim before recognition.mark_all(_) {
+    any cli.read<Options>(_, _, _, _, _) returned options { options.mark_once }
   }
 
   claim io.write_stdout.calls.size <= 1

@@ -1,12 +1,13 @@
 // Recognizes unmarked words and phrases from the marks that the teacher wrote.
 import scan
 import unicode
-import ./boundaries { has_letter, is_whole_words }
+import ./boundaries { are_whole_words, has_letter, has_letter_between, is_whole_words }
 import ./coverage { Coverage }
+import ./entries { Entry }
 import ./spacing { single_spaced }
 import ./stories { Mark, Story }
 import ./tokens { Span }
-import ./vocabulary { Vocabulary }
+import ./vocabulary { Vocabulary, spelling_at, teaches }
 
 // Unmarked words that several entries fit. `senses` has a mark for each of those.
 pub data Ambiguity { lesson: Size, position: scan.Position, words: Text, senses: List<Mark> }
@@ -15,10 +16,18 @@ pub data Ambiguous { places: List<Ambiguity> }
 
 // Returns the stories with a mark on all that's recognized, or else fails with every ambiguity.
 pub fn mark_all(lessons: [Story]) -> List<Story> {
+  claim if succeeds { are_marked_up(result, lessons) }
+
   var vocabulary = Vocabulary(), marked = List<Story>(), places = List<Ambiguity>()
   for lesson, story in lessons {
-    vocabulary.learn(story)
+    invariant vocabulary.is_taught_by(lessons[..lesson])
+    invariant marked.size == lesson
+    invariant every at, done in marked { is_marked_up(done, lessons[at], lessons[..at + 1]) }
+
+    vocabulary = vocabulary.after(story)
+    prove vocabulary.is_taught_by(lessons[..lesson + 1])
     Findings { marks, clashes } = recognize(story, vocabulary)
+    prove every mark in marks { is_recognized(mark, story, lessons[..lesson + 1]) }
     marked.push(story.with_marks(marks))
     if not clashes.is_empty() { places.append(ambiguities(lesson, story, clashes)) }
   }
@@ -27,14 +36,70 @@ pub fn mark_all(lessons: [Story]) -> List<Story> {
   marked
 }
 
+pub spec fn are_marked_up(marked: [Story], written: [Story]) -> Bool {
+  marked.size == written.size
+    and every at, story in written { is_marked_up(marked[at], story, written[..at + 1]) }
+}
+
+// The story keeps its text and its marks, and any other mark is rightly recognized from `so_far`.
+spec fn is_marked_up(marked: Story, story: Story, so_far: [Story]) -> Bool {
+  marked.text == story.text
+    and (every mark in story.marks { marked.marks.has(mark) })
+    and every mark in marked.marks { story.marks.has(mark) or is_recognized(mark, story, so_far) }
+}
+
+// The teacher gave this very spelling the mark's form and gloss, and never gave it another entry.
+spec fn is_recognized(mark: Mark, story: Story, so_far: [Story]) -> Bool {
+  spelling = spelling_at(story.text, mark.start, mark.end)
+  is_left_to_recognize(story, mark.start, mark.end)
+    and (any past in so_far {
+      any taught in past.marks {
+        teaches(past, taught, spelling) and taught.form == mark.form and taught.gloss == mark.gloss
+      }
+    })
+    and every past in so_far {
+      every taught in past.marks {
+        taught.entry == mark.entry or not teaches(past, taught, spelling)
+      }
+    }
+}
+
+// These are whole words, and a written mark that covers any of them has them all, and more words.
+spec fn is_left_to_recognize(story: Story, start: Int, end: Int) -> Bool {
+  are_whole_words(story.text, start, end) and every mark in story.marks {
+    if mark.start < end and start < mark.end {
+      mark.start <= start
+        and end <= mark.end
+        and (has_letter_between(story.text, mark.start, start)
+          or has_letter_between(story.text, end, mark.end))
+    }
+  }
+}
+
+// The mark is for one of the senses that are known for its words.
+spec fn is_fit(mark: Mark, story: Story, known: Vocabulary) -> Bool {
+  is_left_to_recognize(story, mark.start, mark.end)
+    and known.sense(spelling_at(story.text, mark.start, mark.end), mark.entry) is some(sense)
+    and sense.form == mark.form
+    and sense.gloss == mark.gloss
+}
+
 // Each of `clashes` is the marks that fit one place, and don't all have the same entry.
 data Findings { marks: List<Mark>, clashes: List<List<Mark>> }
 
 fn recognize(story: Story, vocabulary: Vocabulary) -> Findings {
+  claim every mark in result.marks { is_fit(mark, story, vocabulary) }
+  claim every mark in result.marks {
+    every entry: Entry {
+      entry == mark.entry
+        or vocabulary.sense(spelling_at(story.text, mark.start, mark.end), entry) is none
+    }
+  }
+
   written = Coverage(story)
   var marks = List<Mark>(), clashes = List<List<Mark>>()
   for spans in vocabulary.search.places(story.text) {
-    fits = marks_that_fit(story.text, spans, written, vocabulary)
+    fits = marks_that_fit(story, spans, written, vocabulary)
 
     // If both ama and ama: fit, the sign stays with its word.
     widest = fits.max_by(fit => (fit.end, -fit.start)) else continue
@@ -44,20 +109,42 @@ fn recognize(story: Story, vocabulary: Vocabulary) -> Findings {
   Findings { marks, clashes }
 }
 
-fn marks_that_fit(text: Str, spans: [Span], written: Coverage, known: Vocabulary) -> List<Mark> {
+fn marks_that_fit(story: Story, spans: [Span], written: Coverage, known: Vocabulary) -> List<Mark> {
+  proved require written.is_of(story)
+  claim every fit in result { is_fit(fit, story, known) }
+  claim every fit in result {
+    has_every_sense(result, spelling_at(story.text, fit.start, fit.end), known)
+  }
+
   var fits = List<Mark>()
   for span in spans {
-    if not can_be_recognized(text, span, written) { continue }
-
-    for sense in known.senses(text[span.start..span.end]) {
-      fits.push(sense.moved_to(span.start, span.end))
+    invariant every fit in fits { is_fit(fit, story, known) }
+    invariant every fit in fits {
+      has_every_sense(fits, spelling_at(story.text, fit.start, fit.end), known)
     }
+
+    if not can_be_recognized(story, span, written) { continue }
+
+    spelling = spelling_at(story.text, span.start, span.end)
+    more = known.senses(spelling).map(sense => sense.moved_to(span.start, span.end))
+    prove has_every_sense(more, spelling, known)
+    fits.append(more)
   }
 
   fits
 }
 
-fn can_be_recognized(text: Str, span: Span, written: Coverage) -> Bool {
+spec fn has_every_sense(marks: [Mark], spelling: Text, known: Vocabulary) -> Bool {
+  every entry: Entry {
+    known.sense(spelling, entry) is none or any mark in marks { mark.entry == entry }
+  }
+}
+
+fn can_be_recognized(story: Story, span: Span, written: Coverage) -> Bool {
+  proved require written.is_of(story)
+  claim if result { is_left_to_recognize(story, span.start, span.end) }
+
+  text = story.text
   is_whole_words(text, span.start, span.end)
     and written.over(span).all(mark => is_longer_phrase(text, mark, span))
     and not has_blank_line(text[span.start..span.end])

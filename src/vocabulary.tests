@@ -2,9 +2,8 @@ import ./stories
 
 // Lists what the story teaches for the words, each as "form/gloss".
 fn taught(source: Str, words: Str) -> List<Text> {
-  var vocabulary = Vocabulary()
-  vocabulary.learn(stories.parse(source))
-  vocabulary.senses(words).map(mark => "{mark.form}/{mark.gloss}")
+  vocabulary = Vocabulary().after(stories.parse(source))
+  vocabulary.senses(spelling_at(words, 0, words.size)).map(mark => "{mark.form}/{mark.gloss}")
 }
 
 test "a mark on whole words teaches their spelling, and not its dictionary form" {
