@@ -49,6 +49,17 @@ spec fn lesson_page(lessons: [Story], lesson: Int, pace: Pace) -> [u8] {
   under_heading("Lesson ".bytes + signed_decimal(lesson + 1), reader) + "\n"
 }
 
+// What must never happen: adding stories changes the reader of one of the first `count`.
+pub proof fn later_stories_change_no_reader(
+  lessons: [Story],
+  count: Size,
+  lesson: Size,
+  pace: Pace,
+) {
+  require lesson < count <= lessons.size
+  claim lesson_page(lessons[..count], lesson, pace) == lesson_page(lessons, lesson, pace)
+}
+
 spec fn under_heading(heading: [u8], body: [u8]) -> [u8] {
   page = heading + "\n" + "=".bytes.repeat(heading.size) + "\n\n" + body
   if body.last() is some(last) and last != '\n' { page + "\n" } else { page }

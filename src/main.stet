@@ -1,6 +1,7 @@
 // readers STORY...
 //
-// Reads the stories in lesson order, and prints a reader for each, and then a glossary.
+// Reads the stories in lesson order, and prints a reader for each and then a glossary, or else the
+// words that still need a mark.
 import cli
 import io
 import ./booklet
@@ -123,8 +124,10 @@ fn main() -> u8 {
       any read_stories(files) returned written {
         files == options.files
           and if options.mark_once {
-            any recognize(_, _) returned lessons {
-              recognition.are_marked_up(lessons, written) and is_asked_for(output, lessons, options)
+            any recognize(given, _) returned lessons {
+              given == written
+                and recognition.are_marked_up(lessons, written)
+                and is_asked_for(output, lessons, options)
             }
           } else {
             is_asked_for(output, written, options)
@@ -133,7 +136,7 @@ fn main() -> u8 {
     }
   }
 
-  // Good stories are never refused.
+  // Good stories are never refused, unless two entries fit some of their words.
   claim if cli.read<Options> never failed
       and io.read_text never failed
       and stories.parse never failed

@@ -1,4 +1,6 @@
 // Recognizes unmarked words and phrases from the marks that the teacher wrote.
+part proofs/recognition
+
 import scan
 import unicode
 import ./boundaries { are_whole_words, has_letter, has_letter_between, is_whole_words }
@@ -17,15 +19,21 @@ pub data Ambiguous { places: List<Ambiguity> }
 // Returns the stories with a mark on all that's recognized, or else fails with every ambiguity.
 pub fn mark_all(lessons: [Story]) -> List<Story> {
   claim if succeeds { are_marked_up(result, lessons) }
+  claim if succeeds {
+    every at, story in result { last_marked(lessons[..at + 1]) == story }
+  }
 
   var vocabulary = Vocabulary(), marked = List<Story>(), places = List<Ambiguity>()
   for lesson, story in lessons {
     invariant vocabulary.is_taught_by(lessons[..lesson])
+    invariant taught_by(lessons[..lesson]) is some(known) and identical(known, vocabulary)
     invariant marked.size == lesson
+    invariant every at, done in marked { last_marked(lessons[..at + 1]) == done }
     invariant every at, done in marked { is_marked_up(done, lessons[at], lessons[..at + 1]) }
 
     vocabulary = vocabulary.after(story)
     prove vocabulary.is_taught_by(lessons[..lesson + 1])
+    prove taught_by(lessons[..lesson + 1]) is some(now) and identical(now, vocabulary)
     Findings { marks, clashes } = recognize(story, vocabulary)
     prove every mark in marks { is_recognized(mark, story, lessons[..lesson + 1]) }
     marked.push(story.with_marks(marks))
@@ -34,6 +42,14 @@ pub fn mark_all(lessons: [Story]) -> List<Story> {
 
   if not places.is_empty() { fail Ambiguous { places } }
   marked
+}
+
+// What must never happen: adding stories changes what's recognized in the first `count`.
+pub proof fn later_stories_change_no_marks(lessons: [Story], count: Size) {
+  require count <= lessons.size
+  claim if mark_all(lessons[..count]) returns before {
+    if mark_all(lessons) returns after { before == after[..count] }
+  }
 }
 
 pub spec fn are_marked_up(marked: [Story], written: [Story]) -> Bool {
