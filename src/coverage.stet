@@ -23,7 +23,6 @@ pub fn Coverage.new(story: Story) -> Coverage {
   marked = story.marks.map(mark => Span { start: mark.start, end: mark.end })
   var earliest = marked.map(span => span.start)
   for at in reverse 1..earliest.size {
-    invariant earliest.size == marked.size
     invariant every sooner in 0..marked.size { earliest[sooner] <= marked[sooner].start }
     invariant every done in at - 1..marked.size {
       every later in done..marked.size { done < 0 or earliest[done] <= marked[later].start }

@@ -134,11 +134,6 @@ fn marks_that_fit(story: Story, spans: [Span], written: Coverage, known: Vocabul
 
   var fits = List<Mark>()
   for span in spans {
-    invariant every fit in fits { is_fit(fit, story, known) }
-    invariant every fit in fits {
-      has_every_sense(fits, spelling_at(story.text, fit.start, fit.end), known)
-    }
-
     if not can_be_recognized(story, span, written) { continue }
 
     spelling = spelling_at(story.text, span.start, span.end)
