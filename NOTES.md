@@ -60,6 +60,8 @@ With `--mark-once` or `--unmarked`:
 - If `ama` and `ama:` were taught with the same entry, an unmarked `ama:` is one appearance, of
   `ama:`. The spelling that ends last is chosen, and then the one that starts first.
 - A recognized word has the form and gloss as they were typed on the first mark that taught it.
+- Help for a mark that ends with a dash or a quote just before a word waits for that word's end, and
+  comes before that word's own help, even if it's the longer.
 - `[Ama||water]` and `[ama||water]` are two entries for one spelling, so an unmarked `ama` is then a
   mistake.
 - Places that two entries fit are reported by where their words start, and then shortest first. The

@@ -19,8 +19,8 @@ A phrase, which may have marks inside it, and part of a word:
     [ᎠᎹ||water]Ᏹ    prints as    ᎠᎹᏱ [ᎠᎹ = water]
 
 An *entry* is a dictionary form with a gloss, so `[ᎠᎹ||water]` and `[ᎠᎹ||salt]` are counted
-separately. Mark an entry every time, with the same form and gloss, since unmarked words aren't
-counted. To print `[`, `]`, `|` or `\`, put a `\` before it.
+separately. Unmarked words aren't counted, so mark an entry every time, with the same form and
+gloss, or else use `--mark-once`. To print `[`, `]`, `|` or `\`, put a `\` before it.
 
 ## Running it
 `stet build` writes the program to tmp/main. Name the stories in lesson order. If you use a `*`,
@@ -66,11 +66,44 @@ The examples are there to show the marks, and no speaker has checked them.
 | `--times N` | Give help the first N times that an entry appears. The default is 3. |
 | `--absence N` | Give help once more after N lessons in a row without the entry. The default is 3. |
 | `--lesson N` | Print only lesson N, with the glossary up to there. Earlier lessons still count. |
+| `--mark-once` | Recognize unmarked words and phrases from the marks that you wrote. |
+| `--unmarked` | List the words that still need a mark, in place of the readers and the glossary. |
 
 To make a handout: `tmp/main --lesson 2 examples/*.txt > handout.txt`.
 
 A mistake in a mark is reported with its file, line and column, and no reader is printed. The exit
 code is then 1. It's 2 for a wrong option or a file that can't be read, and 3 if output was lost.
+
+## Marking a word once
+With `--mark-once`, a mark on whole words teaches their spelling, for all of that story and every
+later one. Wherever that spelling stands as whole words, it's helped and counted as if you had
+marked it there.
+
+- Case, and whether an accent was typed as one character or two, make no difference. Punctuation
+  inside the mark has to be there, so `[ama:||salt]` doesn't teach `ama`.
+- A mark on part of a word teaches nothing, and a dictionary form isn't taught unless it was marked.
+- A phrase may run over a line, but not over a blank one. Taught words inside it count too, and so
+  does each of two phrases that overlap.
+- Your marks win. Nothing that one of them touches is recognized, except inside a longer phrase.
+
+**A new sense that you leave unmarked gets the old gloss,** since the program can't know. If ᎠᎹ has
+only been marked as "water", an unmarked ᎠᎹ that means "salt" is glossed "water".
+
+Once a spelling has two entries, the program won't choose between them, so mark it every time from
+the start of that story on. Each place that you haven't is reported as a mistake:
+
+    02.txt:2:13: ᎠᎹ needs a mark here, since it could be [ᎠᎹ: water] or [ᎠᎹ: salt]
+
+So is an unmarked `ama:`, if `ama` and `ama:` have different entries.
+
+## Finding what's left to mark
+`--unmarked` prints a line for each spelling that no mark covers any of, in order of first
+appearance, with where that is and how often it's left unmarked:
+
+    02.txt:3:14: ᎩᏟ (2 times)
+
+Add `--mark-once` to leave out what's recognized, or `--lesson N` to look at only that story. Words
+with no letter or syllable, such as numbers, aren't listed.
 
 ## What's proved, and what's tested
 Proved, for any stories and settings:
@@ -91,9 +124,17 @@ Proved, for any stories and settings:
 - **The glossary.** It has one line for each entry that has been met, with the form, gloss and
   lesson of its first mark, and the right count. It has one for each other spelling of an entry, and
   no more.
-- **The command.** It writes the booklet of the files that were named, in their order, with the
-  `--times`, `--absence` and `--lesson` that were given. It writes none of it if a story has a
-  mistake or can't be read, and never refuses good stories.
+- **Recognized words.** `--mark-once` keeps a story's text and written marks, and only adds marks,
+  so what's said above of help, readers and the glossary holds for those too. An added mark is on
+  whole words that no written mark touches, except a longer phrase around them. It has the form and
+  gloss of a mark on whole words with that spelling, in that story or an earlier one, and no such
+  mark has another entry.
+- **Later stories.** Adding one never changes an earlier reader, though a mistake in it stops the
+  run.
+- **The command.** Unless it's given `--unmarked`, it writes the booklet of the files that were
+  named, in their order, with the `--times`, `--absence`, `--lesson` and `--mark-once` that were
+  given. It writes nothing if a mark is wrong, a story can't be read, or it has found words that two
+  entries fit. It refuses stories for no other reason.
 
 Where the proofs stop:
 - They're about runs that finish. That no story makes the program crash or hang is only tested.
@@ -108,5 +149,11 @@ case or in how an accent was typed, which mistake is reported and where, the opt
 defaults, and the exit codes. The whole command is compared with a simple model on generated
 courses, which have accents, parts of words, phrases, escapes and `--lesson`. The built program is
 run on 200 lessons of 1,000 marks each.
+
+Of `--mark-once`, these are only tested: telling when two spellings are the same, that every place
+is found and counted once, that a blank line parts a phrase, and the order of help at one place. So
+is which places are reported as fitting two entries, including the choice between `ama` and `ama:`,
+and so is the list that `--unmarked` prints. Both options are compared with a second model, which
+tries every mark on every stretch of text, and are run on 200 lessons of 1,000 words.
 
 The program can only read the files that you name. That's enforced as it runs.
