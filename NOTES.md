@@ -1,10 +1,12 @@
 # Notes
 
 ## Open questions
-- **Should `--unmarked` keep a sign at the end of a word?** For now a last `:`, `?` or `)` is
-  punctuation there, since no mark says otherwise. So `gili:` and `gili` share a line, and
-  `tsalag(i)` is listed as `tsalag(i`. The alternative is to keep those signs, which would give the
-  last word of a question a line of its own.
+- **With `--no-repeats`, should a second sense of a spelling always keep its help?** The ticket goes
+  by spelling alone, so `[ᎠᎹ||water] [ᎠᎹ||salt]` would leave "salt" bare even the first time that it's
+  met. Rule 3 outranks that, so an entry that's new, or back from a long absence, keeps its help.
+  Otherwise the ticket is followed: on its second or third appearance, "salt" is bare after
+  `ᎠᎹ [water]`, and a learner may take it for "water". The alternative is to leave help out only if
+  both the spelling and the entry are the same.
 
 ## Rules that must always hold
 1. My story is printed exactly as I spelled it, and help never cuts a word in two.
@@ -19,6 +21,9 @@
    one. Between two entries, the program never guesses.
 9. Recognized words are helped and counted just as marked ones are.
 10. Adding a later story never changes what an earlier reader says.
+11. `--no-repeats` only takes help away. The help that's left has the same wording and place as
+    without it.
+12. My story's own text and the glossary are the same with `--no-repeats` as without it.
 
 ## Other rules that a user would notice
 - Every appearance counts, so an entry can fade within one story.
@@ -66,3 +71,15 @@ With `--mark-once` or `--unmarked`:
   mistake.
 - Places that two entries fit are reported by where their words start, and then shortest first. The
   column and the words take in any punctuation that's in a spelling that fits.
+- In the `--unmarked` list alone, a round bracket right beside a word is part of it if its partner is
+  inside the word. Brackets pair up from the inside out, so `(ts(a(i)))` is listed as `ts(a(i))`.
+  Other punctuation in between keeps the bracket out, so `tsalag(i:)` is listed as `tsalag(i`. A mark
+  on such a bracket covers some of the word.
+
+With `--no-repeats`:
+- A word or phrase has no help if its spelling has had help in that paragraph, unless rule 3 calls
+  for it. It still counts as an appearance.
+- Paragraphs are those of the printed story, so a blank line inside a gloss doesn't end one. A marked
+  phrase that runs over a blank line belongs to the paragraph in which it ends.
+- Punctuation inside a mark is part of its spelling, so `ama:` doesn't repeat `ama`.
+- A mark on part of a word, or on nothing but punctuation, keeps its help and takes none away.
