@@ -105,6 +105,9 @@ appearance, with where that is and how often it's left unmarked:
 Add `--mark-once` to leave out what's recognized, or `--lesson N` to look at only that story. Words
 with no letter or syllable, such as numbers, aren't listed.
 
+A last `:` or `?` is punctuation here. A round bracket right beside a word is part of it if its
+partner is inside the word, so `tsalag(i)` and `(a)ma` are listed whole, and `(ama)` as `ama`.
+
 ## What's proved, and what's tested
 Proved, for any stories and settings:
 - **Reading.** A story's text is its file without the markup or a byte-order mark, byte for byte.

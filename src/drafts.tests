@@ -13,6 +13,8 @@ pub table Symbol | source: Str | text: Str  | same_as: Str | kind: Kind {
   escape         | `\|`        | "|"        | "|"          | :letter
   colon          | ":"         | ":"        | ":"          | :sign
   quote          | "“"         | "“"        | "“"          | :sign
+  left_bracket   | "("         | "("        | "("          | :sign
+  right_bracket  | ")"         | ")"        | ")"          | :sign
   dash           | "—"         | "—"        | "—"          | :dash
   space          | " "         | " "        | " "          | :space
   line           | "\r\n"      | "\r\n"     | " "          | :space
@@ -27,6 +29,7 @@ pub type Stroke =
   | word(Symbol)
   | marked_word(Symbol)
   | phrase_twice(marked_gap: Symbol, unmarked_gap: Symbol)
+  | bracketed(Symbol)
   | next_lesson
 
 pub type Strokes = List<Stroke> where it.size <= 30
@@ -71,6 +74,9 @@ fn Draft.press(edit self, stroke: Stroke) {
       @press_all([:open, :symbol(:a), :symbol(taught), :symbol(:space), :symbol(:a), :close(false)])
       @press_all([:symbol(:space), :symbol(:a), :symbol(bare), :symbol(:space), :word(:a)])
     }
+    :bracketed(symbol) => {
+      @press_all([:symbol(:left_bracket), :symbol(symbol), :symbol(:right_bracket)])
+    }
     :next_lesson => while not @open.is_empty() { @close(false) }
   }
 }
@@ -111,6 +117,23 @@ fn Draft.words(self) -> List<(Int, Int)> {
     letters = run.filter(at => @kind(at) == :letter)
     (try letters.first(), (try letters.last()) + 1)
   })
+}
+
+// Whether the cells at `left` and `right` are a round bracket and the one that closes it.
+fn Draft.are_partners(self, left: Int, right: Int) -> Bool {
+  if left < 0 or right >= @cells.size or @cells[left].symbol != :left_bracket { return false }
+
+  right == indexes(left, right + 1).first_where(last => {
+    @text(left, last + 1).count("(") == @text(left, last + 1).count(")")
+  })
+}
+
+// The word as --unmarked lists it, with each bracket beside it whose partner is inside.
+fn Draft.as_listed(self, word: (Int, Int)) -> (Int, Int) {
+  (from, to) = word
+  if indexes(from, to).any(at => @are_partners(from - 1, at)) { return @as_listed((from - 1, to)) }
+  if indexes(from, to).any(at => @are_partners(at, to)) { return @as_listed((from, to + 1)) }
+  word
 }
 
 fn overlaps(stretch: Stretch, from: Int, to: Int) -> Bool {
@@ -182,7 +205,7 @@ pub fn expected(drafts: [Draft], is_marked_once: Bool) -> Expected {
       "{draft.text(0, mark.start).size}..{draft.text(0, mark.end).size} {mark.gloss}"
     }))
 
-    for (from, to) in draft.words() {
+    for (from, to) in draft.words().map(word => draft.as_listed(word)) {
       has_letter = draft.cells[from..to].any(cell => {
         cell.symbol.kind == :letter and cell.symbol != :escape
       })

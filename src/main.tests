@@ -201,6 +201,21 @@ test "--unmarked prints nothing if all is marked, and stops at a mistake" with s
   })
 }
 
+test "--unmarked keeps a bracket whose partner is in the word, but no last : or ?" with scenarios {
+  with_tool(() => {
+    write_file("1.txt", "tsalag(i) (a)ma (ama) gili: gili?\n(Tsalag(i)), ama.\n")
+    expect run_command("--unmarked 1.txt") == CommandResult {
+      stdout: """
+        1.txt:1:1: tsalag(i) (2 times)
+        1.txt:1:11: (a)ma (1 time)
+        1.txt:1:18: ama (2 times)
+        1.txt:1:23: gili (2 times)
+
+        """,
+    }
+  })
+}
+
 test "recognized words are helped, fade and come back like marked ones" with scenarios {
   with_tool(() => {
     write_file("1.txt", "ᎠᎹ\n\n[ᎠᎹ||water] [ᎠᏆᏚᎵᎭ|ᎤᏚᎵᎭ|wants]. ᎠᎹ!\n")

@@ -37,9 +37,27 @@ fn bare_words(story: Story) -> List<Span> {
   }
 
   coverage = Coverage(story)
-  tokens.of(story.text).map(token => token.span).filter(span => {
+  tokens.of(story.text).map(token => with_brackets(story.text, token.span)).filter(span => {
     story.text[span.start..span.end].chars.any(unicode.is_letter) and coverage.over(span).is_empty()
   })
+}
+
+// Takes in each round bracket right beside the word whose partner is inside it, as in tsalag(i).
+fn with_brackets(text: Str, word: Span) -> Span {
+  var unopened = 0, unclosed = 0
+  for byte in text[word.start..word.end].bytes {
+    match byte {
+      '(' => unclosed += 1
+      ')' if unclosed > 0 => unclosed -= 1
+      ')' => unopened += 1
+      else => {}
+    }
+  }
+
+  var start = word.start, end = word.end
+  while word.start - start < unopened and text.get(start - 1) == '(' { start -= 1 }
+  while end - word.end < unclosed and text.get(end) == ')' { end += 1 }
+  Span { start, end }
 }
 
 fn line(listing: Listing) -> Text {
