@@ -2,10 +2,10 @@
 part proofs/recognition
 
 import scan
-import unicode
 import ./boundaries { are_whole_words, has_letter, has_letter_between, is_whole_words }
 import ./coverage { Coverage }
 import ./entries { Entry }
+import ./paragraphs
 import ./spacing { single_spaced }
 import ./stories { Mark, Story }
 import ./tokens { Span }
@@ -158,7 +158,7 @@ fn can_be_recognized(story: Story, span: Span, written: Coverage) -> Bool {
   text = story.text
   is_whole_words(text, span.start, span.end)
     and written.over(span).all(mark => is_longer_phrase(text, mark, span))
-    and not has_blank_line(text[span.start..span.end])
+    and not paragraphs.has_break(text, span.start, span.end)
 }
 
 // More punctuation isn't enough, or marking ama: wouldn't keep ama from being recognized in it.
@@ -166,10 +166,6 @@ fn is_longer_phrase(text: Str, mark: Span, inner: Span) -> Bool {
   mark.start <= inner.start
     and inner.end <= mark.end
     and (has_letter(text, mark.start, inner.start) or has_letter(text, inner.end, mark.end))
-}
-
-fn has_blank_line(words: Str) -> Bool {
-  words.split('\n').any(line => unicode.trim(line).is_empty())
 }
 
 fn ambiguities(lesson: Size, story: Story, clashes: [List<Mark>]) -> List<Ambiguity> {
