@@ -2,13 +2,14 @@
 import ./fading { Pace }
 import ./glossary
 import ./readers
+import ./repeats
 import ./stories { Story }
 
 // Lessons before the index `first` have no reader here, but count as having been read.
-pub fn of(lessons: [Story], pace: Pace, first: Size = 0) -> Text {
+pub fn of(lessons: [Story], pace: Pace, first: Size = 0, no_repeats: Bool = false) -> Text {
   claim is_booklet(result, lessons, pace, first)
 
-  help = fading.plan(lessons, pace)
+  help = if no_repeats { repeats.plan(lessons, pace) } else { fading.plan(lessons, pace) }
   var booklet = ""
   for lesson in first..lessons.size {
     invariant booklet
