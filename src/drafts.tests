@@ -149,9 +149,13 @@ fn Draft.is_whole(self, stretch: Stretch) -> Bool {
   words.size > 0 and words.all(word => stretch.start <= word.0 and word.1 <= stretch.end)
 }
 
+fn Draft.has_blank_line(self, from: Int, to: Int) -> Bool {
+  @text(from, to).replace(" ", "").replace("\r", "").contains("\n\n")
+}
+
 fn Draft.is_open_to(self, fit: Stretch) -> Bool {
   @is_whole(fit)
-    and not @text(fit.start, fit.end).replace(" ", "").replace("\r", "").contains("\n\n")
+    and not @has_blank_line(fit.start, fit.end)
     and @marks.filter(mark => overlaps(mark, fit.start, fit.end)).all(mark => {
       mark.start <= fit.start and fit.end <= mark.end and @words_in(mark).size > @words_in(fit).size
     })
@@ -181,6 +185,45 @@ fn fits_by_place(drafts: [Draft]) -> List<List<Stretch>> {
   fits.sorted_by(fit => draft.words_in(fit)).group_by(fit => draft.words_in(fit)).values()
 }
 
+// Returns the last draft's marks, and one for each place that just one entry fits, in order of
+// help.
+fn marks_of(drafts: [Draft], is_marked_once: Bool) -> List<Stretch> {
+  var marks = copy drafts[drafts.size - 1].marks
+  places = if is_marked_once { fits_by_place(drafts) } else { [] }
+  for fits in places.filter(fits => fits.all(fit => fit.gloss == fits[0].gloss)) {
+    end = fits.map(fit => fit.end).sorted()[fits.size - 1]
+    marks.push(fits.filter(fit => fit.end == end)[0])
+  }
+
+  marks.sorted_by(mark => (mark.end, mark.end - mark.start))
+}
+
+// Says which marks have help with --no-repeats. They all have one form, so a gloss is an entry.
+pub fn helped(drafts: [Draft], is_marked_once: Bool, times: Int, absence: Int) -> List<List<Bool>> {
+  var help = List<List<Bool>>(), met = List<(Text, Int)>()
+  for lesson, draft in drafts {
+    var given = List<Stretch>(), has_help = List<Bool>()
+    for mark in marks_of(drafts[..lesson + 1], is_marked_once) {
+      is_repeat = draft.is_whole(mark) and given.any(other => {
+        draft.is_whole(other)
+          and draft.spelling(other.start, other.end) == draft.spelling(mark.start, mark.end)
+          and not draft.has_blank_line(other.end, mark.end)
+      })
+
+      earlier = met.filter(meeting => meeting.0 == mark.gloss)
+      is_recent = earlier.any(meeting => meeting.1 >= lesson - absence)
+      is_helped = not is_recent or (earlier.size < times and not is_repeat)
+      if is_helped { given.push(mark) }
+      has_help.push(is_helped)
+      met.push((mark.gloss, lesson))
+    }
+
+    help.push(has_help)
+  }
+
+  help
+}
+
 // Marks are "start..end gloss", in bytes. Ambiguities are "lesson:line:column words glosses".
 // `unmarked` is the listing for files that are named by their lessons.
 pub data Expected { marks: List<List<Text>>, ambiguities: List<Text>, unmarked: Text }
@@ -188,20 +231,18 @@ pub data Expected { marks: List<List<Text>>, ambiguities: List<Text>, unmarked: 
 pub fn expected(drafts: [Draft], is_marked_once: Bool) -> Expected {
   var all_marks = List<List<Text>>(), ambiguities = List<Text>(), bare = List<(Text, Text)>()
   for lesson, draft in drafts {
-    var marks = copy draft.marks
+    marks = marks_of(drafts[..lesson + 1], is_marked_once)
     places = if is_marked_once { fits_by_place(drafts[..lesson + 1]) } else { [] }
     for fits in places {
       end = fits.map(fit => fit.end).sorted()[fits.size - 1]
       glosses = Set.of(fits.map(fit => fit.gloss)).keys()
-      if glosses.size == 1 {
-        marks.push(fits.filter(fit => fit.end == end)[0])
-      } else {
+      if glosses.size > 1 {
         words = draft.text(fits[0].start, end).words().list().join(" ")
         ambiguities.push("{lesson}:{draft.place(fits[0].start)} {words} {glosses}")
       }
     }
 
-    all_marks.push(marks.sorted_by(mark => (mark.end, mark.end - mark.start)).map(mark => {
+    all_marks.push(marks.map(mark => {
       "{draft.text(0, mark.start).size}..{draft.text(0, mark.end).size} {mark.gloss}"
     }))
 

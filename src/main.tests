@@ -88,10 +88,12 @@ test "the command prints what the model does, with or without --lesson" (
   steps: List<Step>,
   times: Few,
   absence: Few,
+  no_repeats: Bool,
 ) with scenarios {
-  course = Course(steps, times, absence)
+  course = Course(steps, times, absence, no_repeats)
   with_tool(() => {
     var arguments = "--times {times} --absence {absence}"
+    if no_repeats { arguments.add(" --no-repeats") }
     for at, source in course.sources {
       write_file("story{at}", source)
       arguments.add(" story{at}")

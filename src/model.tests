@@ -19,6 +19,7 @@ pub table Gap | text: Str {
   space       | " "
   comma       | ", "
   line        | ".\r\n"
+  blank_line  | "\n \r\n"
   dash        | "—"
   quotes      | "!” “"
 }
@@ -49,23 +50,27 @@ data Meeting { words: Text, form: Text, gloss: Text, lesson: Int }
 pub type Course {
   times: Few,
   absence: Few,
+  no_repeats: Bool,
   pub readonly sources: List<Text> = [""],
   readers: List<Text> = [""],
   meetings: List<Meeting> = [],
+  helped_in_paragraph: List<Text> = [],
 }
 
-pub fn Course.new(steps: [Step], times: Few, absence: Few) -> Course {
-  var course = Course { times, absence }
+pub fn Course.new(steps: [Step], times: Few, absence: Few, no_repeats: Bool = false) -> Course {
+  var course = Course { times, absence, no_repeats }
   for step in steps {
     match step {
       :write(shape, gap) => {
         course.write_shape(shape)
         course.write(gap.text, gap.text)
+        if gap == :blank_line { course.helped_in_paragraph.clear() }
       }
       :next_lesson(ends_with_line_break) => {
         if ends_with_line_break { course.write("\n", "\n") }
         course.sources.push("")
         course.readers.push("")
+        course.helped_in_paragraph.clear()
       }
     }
   }
@@ -83,7 +88,7 @@ fn Course.write_shape(edit self, shape: Shape) {
   match shape {
     :whole(word) => {
       @write(word.source, word.words)
-      @meet(word.words, word.form, word.gloss, is_whole_word: true)
+      @meet(word.words, word.form, word.gloss, :word)
     }
     :after_prefix(word) => {
       @write("Ꮧ{word.source}", "Ꮧ{word.words}")
@@ -103,19 +108,23 @@ fn Course.write_shape(edit self, shape: Shape) {
       @write("\n", "\n")
       @write_shape(:whole(second))
       words = "{first.words} {second.words}"
-      @meet(words, words, "a phrase")
+      @meet(words, words, "a phrase", :phrase)
       @write(" ||a phrase]", " ")
     }
     :unmarked => @write(`ᎠᎹ\|\\`, `ᎠᎹ|\`)
   }
 }
 
-fn Course.meet(edit self, words: Str, form: Str, gloss: Str, is_whole_word: Bool = false) {
+type Extent = part_of_word | word | phrase
+
+fn Course.meet(edit self, words: Str, form: Str, gloss: Str, extent: Extent = :part_of_word) {
   meeting = Meeting { words, form, gloss, lesson: @sources.size }
   earlier = @meetings.filter(other => is_same_entry(other, meeting))
   is_recent = earlier.any(other => other.lesson >= meeting.lesson - @absence)
-  if earlier.size < @times or not is_recent {
-    covered = if is_whole_word { "" } else { "{words} = " }
+  is_repeat = @no_repeats and extent != :part_of_word and @helped_in_paragraph.has(spelling(words))
+  if (earlier.size < @times and not is_repeat) or not is_recent {
+    if extent != :part_of_word { @helped_in_paragraph.push(spelling(words)) }
+    covered = if extent == :word { "" } else { "{words} = " }
     headword = if words == form { "" } else { "{form}: " }
     @write("", " [{covered}{headword}{gloss}]")
   }

@@ -1,5 +1,8 @@
+import ./drafts { Strokes }
 import ./fading { Count }
+import ./model { Few }
 import ./readers
+import ./recognition
 import ./stories
 
 // Returns the last story's reader.
@@ -51,4 +54,16 @@ test "so has a sense that's back from a long absence, but not one that was met l
   course: List<Str> = ["[a||y]", "", "[a||x] [a||y] [a||y]"]
   expect thinned(course, times: each(1, 9), absence: 1) == "a [x] a [y] a"
   expect thinned(course, absence: 2) == "a [x] a a"
+}
+
+test "the help that's left matches the model's" (strokes: Strokes, absence: Few) {
+  course = drafts.typed(strokes)
+  written = course.map(draft => stories.parse(draft.source))
+  pace = Pace { times: each(1, 3, 99), absence }
+  expect plan(written, pace) == drafts.helped(course, false, pace.times, absence)
+
+  if drafts.expected(course, is_marked_once: true).ambiguities.is_empty() {
+    marked = recognition.mark_all(written)
+    expect plan(marked, pace) == drafts.helped(course, true, pace.times, absence)
+  }
 }
