@@ -22,6 +22,10 @@ expect_count 5000 'met 40 times'
 "$PROGRAM" --absence 5 lesson* > out
 expect_count 15000 '[water]'
 
+# Each of those lessons is one paragraph, in which no spelling comes twice.
+"$PROGRAM" --no-repeats --times 40 --absence 5 lesson* > out
+expect_count 200000 '[water]'
+
 # One word with 100,000 marked parts.
 awk 'BEGIN { for (n = 0; n < 100000; n++) printf "[Ꭰ||part]" }' > wide
 "$PROGRAM" wide > out
@@ -42,6 +46,22 @@ expect_count 1 'met 100,000 times'
 "$PROGRAM" --mark-once wide deep > out
 expect_count 2 'met 100,000 times'
 
+# And with --no-repeats, which only takes help from whole words.
+"$PROGRAM" --no-repeats --times 100000 wide deep > out
+expect_count 100000 '[Ꭰ = part]'
+expect_count 1 '[water]'
+
+# A word with 100,000 brackets of its own at each end.
+awk 'BEGIN {
+  for (n = 0; n < 100000; n++) printf "("
+  for (n = 0; n < 100000; n++) printf "a)"
+  for (n = 0; n < 100000; n++) printf "(a"
+  for (n = 0; n < 100000; n++) printf ")"
+}' > brackets
+"$PROGRAM" --unmarked brackets > out
+expect_count 1 'brackets:1:1: (('
+expect_count 200001 ')'  # The last is in "(1 time)".
+
 # The first of 200 lessons teaches 5,000 words, and 5,000 phrases that all start with one word. Each
 # of the others has 1,000 unmarked words: 250 of those phrases, and 250 words that nothing teaches.
 awk 'BEGIN {
@@ -57,6 +77,9 @@ awk 'BEGIN {
 "$PROGRAM" --mark-once once* > out
 expect_count 4750 'good water (from lesson 1, met 11 times)'
 expect_count 250 ': water (from lesson 1, met 209 times)'
+"$PROGRAM" --mark-once --no-repeats --times 1000 once* > out
+expect_count 54750 'good water]'
+expect_count 4750 'good water (from lesson 1, met 11 times)'
 "$PROGRAM" --mark-once --unmarked once* > out
 expect_count 49750 'once'
 expect_count 49750 ': ᎩᏟ'
@@ -69,6 +92,10 @@ same=$(awk 'BEGIN { for (n = 0; n < 200; n++) print "same" }')
 echo "[$(cat same)b||long]" > long
 "$PROGRAM" --mark-once long $same > out
 expect_count 1 'long (from lesson 1, met 1 time)'
+echo '[a||one]' > one
+"$PROGRAM" --mark-once --no-repeats --times 1000000 one $same > out
+expect_count 201 '[one]'
+expect_count 1 'met 200,001 times'
 echo '[a||one] [a||two]' > senses
 code=0
 "$PROGRAM" --mark-once senses $same 2> out || code=$?
