@@ -180,6 +180,8 @@ spec fn is_asked_for(output: [u8], lessons: [Story], options: Options) -> Bool {
   if options.unmarked { return output == unmarked_words(lessons, options) }
 
   pace = Pace { times: options.times, absence: options.absence }
-  number = options.lesson else return booklet.is_booklet(output, lessons, pace, 0)
-  number <= lessons.size and booklet.is_booklet(output, lessons[..number], pace, number - 1)
+  number =
+    options.lesson else return booklet.is_booklet(output, lessons, pace, 0, options.no_repeats)
+  number <= lessons.size
+    and booklet.is_booklet(output, lessons[..number], pace, number - 1, options.no_repeats)
 }

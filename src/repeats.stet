@@ -1,5 +1,5 @@
 // Leaves out help for a spelling that has already had some in its paragraph.
-import ./boundaries { is_whole_words }
+import ./boundaries { are_whole_words, is_whole_words }
 import ./fading { Pace }
 import ./paragraphs
 import ./stories { Story }
@@ -7,6 +7,9 @@ import ./vocabulary { spelling_at }
 
 // Returns, for each mark of each lesson, whether it still has help.
 pub fn plan(lessons: [Story], pace: Pace) -> List<List<Bool>> {
+  claim result.size == lessons.size
+  claim every lesson in 0..lessons.size { result[lesson] == left_in(lessons, lesson, pace) }
+
   due = fading.plan(lessons, pace)
 
   // An entry that's new, or back from a long absence, has help even after another sense of its
@@ -17,9 +20,18 @@ pub fn plan(lessons: [Story], pace: Pace) -> List<List<Bool>> {
 
 fn thin_out(story: Story, due: [Bool], vital: [Bool]) -> List<Bool> {
   require due.size == story.marks.size and vital.size == story.marks.size
+  claim result.size == story.marks.size
+  claim every at in 0..story.marks.size { result[at] == is_left(story, due, vital, at) }
 
   var kept = List<Bool>(), helped = Set<Text>(), done = 0
   for at, mark in story.marks {
+    invariant done == if at == 0 { 0 } else { story.marks[at - 1].end }
+    invariant kept.size == at
+    invariant every past in 0..at { kept[past] == is_left(story, due, vital, past) }
+    invariant every spelling: Text {
+      helped.has(spelling) == has_had_help(story, due, at, spelling, done)
+    }
+
     // Help is printed on the line on which its mark ends.
     if paragraphs.has_break(story.text, done, mark.end) { helped = Set() }
     done = mark.end
@@ -33,4 +45,34 @@ fn thin_out(story: Story, due: [Bool], vital: [Bool]) -> List<Bool> {
   }
 
   kept
+}
+
+// For each mark of the lesson, whether the rule leaves it help.
+pub spec fn left_in(lessons: [Story], lesson: Int, pace: Pace) -> [Bool] {
+  require 0 <= lesson < lessons.size
+
+  due = fading.due_in(lessons, lesson, pace)
+  vital = fading.due_in(lessons, lesson, Pace { ..pace, times: 1 })
+  range_list(0, lessons[lesson].marks.size).map(at => is_left(lessons[lesson], due, vital, at))
+}
+
+spec fn is_left(story: Story, due: [Bool], vital: [Bool], at: Int) -> Bool {
+  due.get(at) == true and (vital.get(at) == true or not is_repeat(story, due, at))
+}
+
+// Whether the mark is on whole words whose spelling has had `help` earlier in its paragraph.
+spec fn is_repeat(story: Story, help: [Bool], at: Int) -> Bool {
+  mark = story.marks.get(at) else return false
+  are_whole_words(story.text, mark.start, mark.end)
+    and has_had_help(story, help, at, spelling_at(story.text, mark.start, mark.end), mark.end)
+}
+
+// Whether one of the first `count` marks has help for the spelling, in the paragraph at `here`.
+spec fn has_had_help(story: Story, help: [Bool], count: Int, spelling: Text, here: Int) -> Bool {
+  any at, mark in story.marks {
+    at < count
+      and help.get(at) == true
+      and vocabulary.teaches(story, mark, spelling)
+      and not paragraphs.is_parted(story.text, mark.end, here)
+  }
 }
