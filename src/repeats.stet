@@ -76,3 +76,45 @@ spec fn has_had_help(story: Story, help: [Bool], count: Int, spelling: Text, her
       and not paragraphs.is_parted(story.text, mark.end, here)
   }
 }
+
+// What must never happen: the option adds help, or leaves a word bare though no help for its
+// spelling is printed earlier in the paragraph.
+pub proof fn only_repeats_are_left_out(lessons: [Story], pace: Pace, lesson: Size, at: Size) {
+  require lesson < lessons.size and at < lessons[lesson].marks.size
+
+  spec due = fading.due_in(lessons, lesson, pace)
+  spec left = left_in(lessons, lesson, pace)
+  claim if left[at] { due[at] }
+  claim if due[at] and not left[at] { is_repeat(lessons[lesson], left, at) }
+
+  spec vital = fading.due_in(lessons, lesson, Pace { ..pace, times: 1 })
+  the_first_is_left(lessons[lesson], due, vital, left, at)
+}
+
+proof fn the_first_is_left(story: Story, due: [Bool], vital: [Bool], left: [Bool], at: Int) {
+  require 0 <= at < story.marks.size and left.size == story.marks.size
+  require every each in 0..left.size { left[each] == is_left(story, due, vital, each) }
+  decreases at
+  claim if is_repeat(story, due, at) { is_repeat(story, left, at) }
+
+  prove every sooner in 0..at {
+    if is_repeat(story, due, sooner) { is_repeat(story, left, sooner) }
+  } by {
+    the_first_is_left(story, due, vital, left, sooner)
+  }
+}
+
+// What must never happen, whatever help its spelling has had: a learner meets an entry without
+// help, though it's new, or was in none of the last `absence` lessons.
+pub proof fn nobody_is_left_guessing(lessons: [Story], pace: Pace, lesson: Size, at: Size) {
+  require lesson < lessons.size and at < lessons[lesson].marks.size
+
+  spec entry = lessons[lesson].marks[at].entry
+
+  require every mark in lessons[lesson].marks[..at] { mark.entry != entry }
+  require every past in 0..lesson {
+    lesson - past > pace.absence or every mark in lessons[past].marks { mark.entry != entry }
+  }
+
+  claim if plan(lessons, pace) returns help { help[lesson][at] }
+}
