@@ -67,6 +67,7 @@ The examples are there to show the marks, and no speaker has checked them.
 | `--absence N` | Give help once more after N lessons in a row without the entry. The default is 3. |
 | `--lesson N` | Print only lesson N, with the glossary up to there. Earlier lessons still count. |
 | `--mark-once` | Recognize unmarked words and phrases from the marks that you wrote. |
+| `--no-repeats` | Leave out help for a spelling that has already had it in that paragraph. |
 | `--unmarked` | List the words that still need a mark, in place of the readers and the glossary. |
 
 To make a handout: `tmp/main --lesson 2 examples/*.txt > handout.txt`.
@@ -96,6 +97,22 @@ the start of that story on. Each place that you haven't is reported as a mistake
 
 So is an unmarked `ama:`, if `ama` and `ama:` have different entries.
 
+## Not repeating help
+With `--no-repeats`, a word or phrase has no help if the same spelling has already had help in that
+paragraph. It works with or without `--mark-once`, and treats marked and recognized words alike.
+
+    ᏩᏙ [thank you], ᏩᏙ, ᏩᏙ!
+
+- A paragraph ends at a blank line or at the end of its story. A line with only spaces is blank.
+- Case, spacing and how an accent was typed make no difference. Another inflection is another
+  spelling, and a phrase isn't the same spelling as a word inside it.
+- Help for part of a word stays, and doesn't count as help for that spelling.
+- A word whose help is left out still counts for `--times`, `--absence` and the glossary.
+
+**An entry that's new, or back from a long absence, always has help,** even if another sense of its
+spelling has just had some. At other times only the spelling matters, so an ᎠᎹ that means "salt" is
+left bare after `ᎠᎹ [water]` if your learners have met "salt" lately.
+
 ## Finding what's left to mark
 `--unmarked` prints a line for each spelling that no mark covers any of, in order of first
 appearance, with where that is and how often it's left unmarked:
@@ -116,9 +133,13 @@ Proved, for any stories and settings:
   rules for marks, which src/markup.stet sets out.
 - **Senses.** Two marks are one entry exactly when their forms and glosses are the same, apart from
   how accents were typed.
-- **Which marks have help.** A mark has help exactly when its entry has appeared fewer than
+- **Which marks have help.** A mark is due help exactly when its entry has appeared fewer than
   `--times` times before, or is back from `--absence` lessons away. So a first appearance always
-  has, and so does a new gloss for a familiar spelling.
+  is, and so is a new gloss for a familiar spelling. Without `--no-repeats`, just those have help.
+- **Repeats.** `--no-repeats` only takes help away, and what's left has the same wording and place.
+  It takes it exactly from a mark on whole words whose spelling has had help on whole words earlier
+  in that paragraph, unless its entry is new or back from `--absence` lessons away. The story's text
+  and the glossary's lines are the same as without it.
 - **Readers.** A reader is its whole story, in order, with nothing added but that help, a heading
   and a last line break if it had none. Each piece of help has its own mark's gloss, and its words
   and dictionary form where they're needed. It goes at the end of the word in which the mark ends,
@@ -135,9 +156,9 @@ Proved, for any stories and settings:
 - **Later stories.** Adding one never changes an earlier reader, though a mistake in it stops the
   run.
 - **The command.** Unless it's given `--unmarked`, it writes the booklet of the files that were
-  named, in their order, with the `--times`, `--absence`, `--lesson` and `--mark-once` that were
-  given. It writes nothing if a mark is wrong, a story can't be read, or it has found words that two
-  entries fit. It refuses stories for no other reason.
+  named, in their order, with the `--times`, `--absence`, `--lesson`, `--mark-once` and
+  `--no-repeats` that were given. It writes nothing if a mark is wrong, a story can't be read, or it
+  has found words that two entries fit. It refuses stories for no other reason.
 
 Where the proofs stop:
 - They're about runs that finish. That no story makes the program crash or hang is only tested.
@@ -158,5 +179,9 @@ is found and counted once, that a blank line parts a phrase, and the order of he
 is which places are reported as fitting two entries, including the choice between `ama` and `ama:`,
 and so is the list that `--unmarked` prints. Both options are compared with a second model, which
 tries every mark on every stretch of text, and are run on 200 lessons of 1,000 words.
+
+Of `--no-repeats`, these are only tested: telling when two spellings are the same, and that it
+changes neither the `--unmarked` list nor the wording of a mistake. It's compared with both models,
+and is run on 200 lessons that are each one paragraph of 1,000 words.
 
 The program can only read the files that you name. That's enforced as it runs.
