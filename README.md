@@ -137,51 +137,53 @@ Proved, for any stories and settings:
   `--times` times before, or is back from `--absence` lessons away. So a first appearance always
   is, and so is a new gloss for a familiar spelling. Without `--no-repeats`, just those have help.
 - **Repeats.** `--no-repeats` only takes help away, and what's left has the same wording and place.
-  It takes it exactly from a mark on whole words whose spelling has had help on whole words earlier
-  in that paragraph, unless its entry is new or back from `--absence` lessons away. The story's text
-  and the glossary's lines are the same as without it.
+  A word or phrase loses its help exactly when its spelling has already had help in that paragraph,
+  unless its entry is new or back from `--absence` lessons away. Help for part of a word stays, and
+  takes none away. The story's text and the glossary's lines are the same as without the option.
 - **Readers.** A reader is its whole story, in order, with nothing added but that help, a heading
   and a last line break if it had none. Each piece of help has its own mark's gloss, and its words
   and dictionary form where they're needed. It goes at the end of the word in which the mark ends,
   so never just before a syllable, a Latin letter, an accent or an apostrophe. Nor does it go just
-  before a `:`, `?` or `)`, unless a mark ends there.
+  before a `:`, `?` or `)`, unless a mark or a recognized word ends there.
 - **The glossary.** It has one line for each entry that has been met, with the form, gloss and
-  lesson of its first mark, and the right count. It has one for each other spelling of an entry, and
-  no more.
-- **Recognized words.** `--mark-once` keeps a story's text and written marks, and only adds marks,
-  so what's said above of help, readers and the glossary holds for those too. An added mark is on
-  whole words that no written mark touches, except a longer phrase around them. It has the form and
-  gloss of a mark on whole words with that spelling, in that story or an earlier one, and no such
-  mark has another entry.
+  lesson of its first mark, and how many marks it has had. It has one for each other spelling of an
+  entry, and no more.
+- **Recognized words.** `--mark-once` keeps a story's text and your marks. Each word or phrase that
+  it recognizes becomes one more mark, so all that's said above of help, readers and the glossary
+  holds for it. It's always whole words that none of your marks touches, except a longer phrase
+  around them. It gets the form and gloss that you gave that spelling, in that story or an earlier
+  one, and only if you've given the spelling no other entry by then.
 - **Later stories.** Adding one never changes an earlier reader, though a mistake in it stops the
   run.
-- **The command.** Unless it's given `--unmarked`, it writes the booklet of the files that were
-  named, in their order, with the `--times`, `--absence`, `--lesson`, `--mark-once` and
-  `--no-repeats` that were given. It writes nothing if a mark is wrong, a story can't be read, or it
-  has found words that two entries fit. It refuses stories for no other reason.
+- **The command.** Unless it's given `--unmarked`, it prints the readers and glossary of the files
+  that you named, in their order, with the options that you gave. It prints none if a mark is wrong,
+  a story can't be read, or `--mark-once` asks for a mark. It refuses stories for no other reason.
 
 Where the proofs stop:
 - They're about runs that finish. That no story makes the program crash or hang is only tested.
 - A word ends at a space or a dash, less the punctuation before that. A last `:` or `?` that a mark
   stops short of counts as punctuation, even if it was meant as a sign for length or the glottal
-  stop.
+  stop. **`--mark-once` can stop short of one by itself:** if you've only taught `ama`, an unmarked
+  `ama:` prints as `ama [water]:`.
+- A line ends with LF or CR LF. A story saved with "CR only" line endings counts as one line, and so
+  as one paragraph.
 - They take Stet's libraries as given for reading files and the command line, and for what Unicode
   says of spaces and accents.
 
-Only tested: the order of the glossary's lines, telling when a spelling differs from another only in
-case or in how an accent was typed, which mistake is reported and where, the options' names and
-defaults, and the exit codes. The whole command is compared with a simple model on generated
-courses, which have accents, parts of words, phrases, escapes and `--lesson`. The built program is
-run on 200 lessons of 1,000 marks each.
+Only tested:
+- Telling when two spellings are the same, which `--mark-once`, `--no-repeats` and the glossary's
+  other spellings all rely on.
+- That `--mark-once` finds every taught word and phrase, counts each once, and finds no phrase
+  across a blank line. The proofs about help and counts cover only what it has found.
+- That `--mark-once` asks for a mark wherever two entries fit, as with `ama` and `ama:`, and nowhere
+  else.
+- The order of the glossary's lines, and with `--mark-once` the order of help at one place.
+- The list that `--unmarked` prints, and which mistake is reported and where.
+- That `--no-repeats` changes neither that list nor the wording of a mistake.
+- The options' names and defaults, and the exit codes.
 
-Of `--mark-once`, these are only tested: telling when two spellings are the same, that every place
-is found and counted once, that a blank line parts a phrase, and the order of help at one place. So
-is which places are reported as fitting two entries, including the choice between `ama` and `ama:`,
-and so is the list that `--unmarked` prints. Both options are compared with a second model, which
-tries every mark on every stretch of text, and are run on 200 lessons of 1,000 words.
-
-Of `--no-repeats`, these are only tested: telling when two spellings are the same, and that it
-changes neither the `--unmarked` list nor the wording of a mistake. It's compared with both models,
-and is run on 200 lessons that are each one paragraph of 1,000 words.
+The tests compare the program with two simple models on generated courses, which have accents, parts
+of words, phrases, escapes and `--lesson`. They also run the built program on 200 lessons of 1,000
+words, plainly and with each of `--mark-once`, `--no-repeats` and `--unmarked`.
 
 The program can only read the files that you name. That's enforced as it runs.
