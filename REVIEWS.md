@@ -56,3 +56,60 @@ Each of these follows a ticket or NOTES.md, but could mislead a learner with no 
    rabbit.txt, run `tmp/main --lesson 2 *.txt > handout.txt` twice. The second time, the emptied
    handout.txt is lesson 2, so the handout has no story, and the exit code is 0. Numbered stories
    sort before it and keep their places. Should an empty story get a warning?
+
+## 2027-01-07, a second review, of d90ecae
+The code is the same as above, so the bug with "CR only" is still there. This review looked
+elsewhere, and found two more small bugs, and three things for the owner to decide.
+
+### What was tried
+- Every Unicode character, in and beside a mark, plainly and with `--mark-once`, `--no-repeats` and
+  `--unmarked`. Nothing crashed, and the story was always printed exactly.
+- 18,784 Latin and Cherokee letters with tone marks, in each case and typed each way. `--mark-once`
+  matched them all, except the dotless `ı` with `I`, which Unicode doesn't pair.
+- All 137,257 texts of up to six characters from `[ ] | \`, a syllable, a space and a line break.
+  Nothing crashed, and each mistake pointed at a sign of the markup.
+- 457 single typos in a story's markup. The 30 that were accepted still had well-formed marks.
+- By hand: the glossary's order, punctuation with no space around it, marks on the very same words,
+  mending a place that two entries fit, options such as `--lesson 08`, and closed input and output.
+- Speed: 3,000 lessons took 3.3 s, and one story of a million words 2.8 s. The slowest was far from
+  real use: 200,000 copies of one word, with 16 taught phrases fitting everywhere (9.8 s, 861 MB).
+
+### Bug: a phrase that starts with punctuation and a space goes to the top of the glossary
+
+    printf '[ama||water] [… ᎠᎴ||and] [— wado||thanks]\n' > 1.txt; tmp/main 1.txt
+
+The order should be `ama`, `— wado`, `… ᎠᎴ`, since the glossary has "Latin words from a to z … and
+then the syllabary" (NOTES.md). That's the order for `…ᎠᎴ` and `—wado`, with no space. The program
+lists `— wado`, `… ᎠᎴ`, `ama`, so a learner won't find those two under their words. Likewise
+`osda - wado` comes before `osda ama`, though `osda, wado` comes after it.
+
+### Bug: an accent that's typed the other way makes help repeat the word as its dictionary form
+
+    printf '[\303\241ma||salt] a\314\201ma\n' > 1.txt; tmp/main --mark-once 1.txt
+
+Both words are `áma`, with the accent as one character and then as two. The reader should be
+`áma [salt] áma [salt]`, as it is when both are typed alike. README.md shows help without a form for
+a word that's "already in its dictionary form", and says that how an accent was typed makes no
+difference. The program prints `áma [salt] áma [áma: salt]`, as if the second were an inflection, and
+the teacher can't see why. Without `--mark-once`, `[a\314\201ma|\303\241ma|salt]` does the same.
+Counts and the glossary are right.
+
+### For the owner to decide
+These go on from the four above. Each follows a ticket or NOTES.md, but gives no warning.
+
+5. **A second sense that's marked in single quotes is ignored, so `--mark-once` gives the first.**
+   `[ᎠᎹ||water] ‘[ᎠᎹ||salt]’ ᎠᎹ` glosses the last ᎠᎹ as "water", exits with 0, and leaves nothing for
+   `--unmarked` to list. With `“ ”`, it asks for a mark there. The teacher did mark both senses, and
+   rule 8 says that the program never guesses between two. But a single quote is part of its word,
+   so that mark teaches nothing. Should `‘`, with the `’` that closes it, be punctuation?
+6. **Two words with only `...`, `…`, `--`, `/` or `,` between them are one word.** In
+   `[ᏩᏙ||thank you]...ᎩᏟ`, the ᎩᏟ gets no help and isn't counted, even if it was taught, and
+   `--unmarked` doesn't list it. That's the missed word that `--unmarked` is meant to catch. The mark
+   on ᏩᏙ teaches nothing, as in 5, and `--no-repeats` never leaves its help out. Should an ellipsis
+   or `--` end a word, as a dash does?
+7. **Marking the word that the program asks for can switch off the phrase around it.** Lesson 1 is
+   `[[ᎣᏍᏓ||good] [ᎠᎹ||water]||good water] [ᎠᎹ||salt]`, and lesson 2 is `ᎣᏍᏓ ᎠᎹ`. `--mark-once` says that
+   ᎠᎹ needs a mark. With `ᎣᏍᏓ [ᎠᎹ||water]`, the run passes, but "good water" has no help in lesson 2
+   and isn't counted, and `--mark-once --unmarked` lists nothing. The ticket says that written marks
+   win. Should a phrase still be recognized around a mark on some of its whole words, or should the
+   message say to mark the phrase too?
