@@ -568,6 +568,38 @@ test "--no-repeats makes no difference to a mistake" with scenarios {
   })
 }
 
+test "--no-repeats gives help again when a spelling changes its sense" with scenarios {
+  with_tool(() => {
+    write_file("1.txt", "[ᎠᎹ||salt].\n")
+    write_file(
+      "2.txt",
+      "[ᎠᎹ||water], [ᎠᎹ||salt].\n\n[ᎠᎹ||water], [ᎠᎹ||water], [ᎠᎹ||salt], [ᎠᎹ||salt], [ᎠᎹ||water].\n",
+    )
+    expect run_command("--no-repeats --times 9 1.txt 2.txt") == CommandResult {
+      stdout: """
+        Lesson 1
+        ========
+
+        ᎠᎹ [salt].
+
+        Lesson 2
+        ========
+
+        ᎠᎹ [water], ᎠᎹ [salt].
+
+        ᎠᎹ [water], ᎠᎹ, ᎠᎹ [salt], ᎠᎹ, ᎠᎹ [water].
+
+        Glossary through lesson 2
+        =========================
+
+        ᎠᎹ: salt (from lesson 1, met 4 times)
+        ᎠᎹ: water (from lesson 2, met 4 times)
+
+        """,
+    }
+  })
+}
+
 // Saves each story under the number of its lesson, from 0, and returns those names.
 fn write_drafts(course: [drafts.Draft]) -> List<Text> {
   for lesson, draft in course { write_file("{lesson}", draft.source) }
