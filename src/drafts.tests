@@ -204,15 +204,16 @@ pub fn helped(drafts: [Draft], is_marked_once: Bool, times: Int, absence: Int) -
   for lesson, draft in drafts {
     var given = List<Stretch>(), has_help = List<Bool>()
     for mark in marks_of(drafts[..lesson + 1], is_marked_once) {
-      is_repeat = draft.is_whole(mark) and given.any(other => {
+      latest = given.last_where(other => {
         draft.is_whole(other)
           and draft.spelling(other.start, other.end) == draft.spelling(mark.start, mark.end)
           and not draft.has_blank_line(other.end, mark.end)
       })
 
+      is_repeat = draft.is_whole(mark) and latest is some(seen) and seen.gloss == mark.gloss
       earlier = met.filter(meeting => meeting.0 == mark.gloss)
       is_recent = earlier.any(meeting => meeting.1 >= lesson - absence)
-      is_helped = not is_recent or (earlier.size < times and not is_repeat)
+      is_helped = (earlier.size < times or not is_recent) and not is_repeat
       if is_helped { given.push(mark) }
       has_help.push(is_helped)
       met.push((mark.gloss, lesson))

@@ -54,7 +54,7 @@ pub type Course {
   pub readonly sources: List<Text> = [""],
   readers: List<Text> = [""],
   meetings: List<Meeting> = [],
-  helped_in_paragraph: List<Text> = [],
+  helped_in_paragraph: List<Meeting> = [],
 }
 
 pub fn Course.new(steps: [Step], times: Few, absence: Few, no_repeats: Bool = false) -> Course {
@@ -121,9 +121,10 @@ fn Course.meet(edit self, words: Str, form: Str, gloss: Str, extent: Extent = :p
   meeting = Meeting { words, form, gloss, lesson: @sources.size }
   earlier = @meetings.filter(other => is_same_entry(other, meeting))
   is_recent = earlier.any(other => other.lesson >= meeting.lesson - @absence)
-  is_repeat = @no_repeats and extent != :part_of_word and @helped_in_paragraph.has(spelling(words))
-  if (earlier.size < @times and not is_repeat) or not is_recent {
-    if extent != :part_of_word { @helped_in_paragraph.push(spelling(words)) }
+  latest = @helped_in_paragraph.last_where(other => spelling(other.words) == spelling(words))
+  is_repeat = extent != :part_of_word and latest is some(seen) and is_same_entry(seen, meeting)
+  if (earlier.size < @times or not is_recent) and not (@no_repeats and is_repeat) {
+    if extent != :part_of_word { @helped_in_paragraph.push(meeting) }
     covered = if extent == :word { "" } else { "{words} = " }
     headword = if words == form { "" } else { "{form}: " }
     @write("", " [{covered}{headword}{gloss}]")

@@ -104,6 +104,33 @@ proof fn the_first_is_left(story: Story, due: [Bool], vital: [Bool], left: [Bool
   }
 }
 
+// What must never happen: a word that's due help is bare, and the last help that a learner saw for
+// its spelling, at `seen`, was for another entry.
+pub proof fn no_sense_is_read_as_another(
+  lessons: [Story],
+  pace: Pace,
+  lesson: Size,
+  seen: Size,
+  at: Size,
+) {
+  require lesson < lessons.size and seen < at < lessons[lesson].marks.size
+
+  spec story = lessons[lesson]
+  spec mark = story.marks[at]
+  spec spelling = spelling_at(story.text, mark.start, mark.end)
+  spec left = left_in(lessons, lesson, pace)
+
+  require left[seen] and vocabulary.teaches(story, story.marks[seen], spelling)
+  require story.marks[seen].entry != mark.entry
+  require every later in seen + 1..at {
+    not (left[later] and vocabulary.teaches(story, story.marks[later], spelling))
+  }
+
+  claim left[at] == fading.due_in(lessons, lesson, pace)[at]
+
+  only_repeats_are_left_out(lessons, pace, lesson, at)
+}
+
 // What must never happen, whatever help its spelling has had: a learner meets an entry without
 // help, though it's new, or was in none of the last `absence` lessons.
 pub proof fn nobody_is_left_guessing(lessons: [Story], pace: Pace, lesson: Size, at: Size) {

@@ -1,4 +1,4 @@
-import ./drafts { Strokes }
+import ./drafts { Stroke, Strokes }
 import ./fading { Count }
 import ./model { Few }
 import ./readers
@@ -66,4 +66,18 @@ test "the help that's left matches the model's" (strokes: Strokes, absence: Few)
     marked = recognition.mark_all(written)
     expect plan(marked, pace) == drafts.helped(course, true, pace.times, absence)
   }
+}
+
+// Random stories seldom come back to a spelling in two senses, so this tries every short one.
+test "the help that's left matches the model's, in whatever order senses come" {
+  one_sense: List<Stroke> = [:marked_word(:a)]
+  other_sense: List<Stroke> = [:open, :symbol(:capital), :close(true), :symbol(:space)]
+  part: List<Stroke> = [:open, :symbol(:a), :close(true), :word(:a)]
+  pieces = [one_sense, other_sense, part, [:marked_word(:syllable)], [:symbol(:blank_line)]]
+
+  var strokes = List<Stroke>()
+  for _ in 0..5 { strokes.extend(pieces[each(0..5)]) }
+  course = drafts.typed(strokes)
+  written = course.map(draft => stories.parse(draft.source))
+  expect plan(written, Pace { times: 3, absence: 1 }) == drafts.helped(course, false, 3, 1)
 }
