@@ -1,12 +1,7 @@
 # Notes
 
 ## Open questions
-- **With `--no-repeats`, should a second sense of a spelling always keep its help?** The ticket goes
-  by spelling alone, so `[ᎠᎹ||water] [ᎠᎹ||salt]` would leave "salt" bare even the first time that it's
-  met. Rule 3 outranks that, so an entry that's new, or back from a long absence, keeps its help.
-  Otherwise the ticket is followed: on its second or third appearance, "salt" is bare after
-  `ᎠᎹ [water]`, and a learner may take it for "water". The alternative is to leave help out only if
-  both the spelling and the entry are the same.
+None.
 
 ## Rules that must always hold
 1. My story is printed exactly as I spelled it, and help never cuts a word in two.
@@ -24,6 +19,8 @@
 11. `--no-repeats` only takes help away. The help that's left has the same wording and place as
     without it.
 12. My story's own text and the glossary are the same with `--no-repeats` as without it.
+13. With `--no-repeats`, help that's due is never left out when the latest help for its spelling in
+    that paragraph was for another entry.
 
 ## Other rules that a user would notice
 - Every appearance counts, so an entry can fade within one story.
@@ -77,9 +74,8 @@ With `--mark-once` or `--unmarked`:
   on such a bracket covers some of the word.
 
 With `--no-repeats`:
-- A word or phrase has no help if its spelling has had help in that paragraph, unless rule 3 calls
-  for it. It still counts as an appearance.
 - Paragraphs are those of the printed story, so a blank line inside a gloss doesn't end one. A marked
   phrase that runs over a blank line belongs to the paragraph in which it ends.
 - Punctuation inside a mark is part of its spelling, so `ama:` doesn't repeat `ama`.
-- A mark on part of a word, or on nothing but punctuation, keeps its help and takes none away.
+- A mark on part of a word, or on nothing but punctuation, keeps its help, and is never the latest
+  help for a spelling.

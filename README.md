@@ -67,7 +67,7 @@ The examples are there to show the marks, and no speaker has checked them.
 | `--absence N` | Give help once more after N lessons in a row without the entry. The default is 3. |
 | `--lesson N` | Print only lesson N, with the glossary up to there. Earlier lessons still count. |
 | `--mark-once` | Recognize unmarked words and phrases from the marks that you wrote. |
-| `--no-repeats` | Leave out help for a spelling that has already had it in that paragraph. |
+| `--no-repeats` | Leave out help that repeats the latest help for its spelling in that paragraph. |
 | `--unmarked` | List the words that still need a mark, in place of the readers and the glossary. |
 
 To make a handout: `tmp/main --lesson 2 examples/*.txt > handout.txt`.
@@ -98,20 +98,18 @@ the start of that story on. Each place that you haven't is reported as a mistake
 So is an unmarked `ama:`, if `ama` and `ama:` have different entries.
 
 ## Not repeating help
-With `--no-repeats`, a word or phrase has no help if the same spelling has already had help in that
-paragraph. It works with or without `--mark-once`, and treats marked and recognized words alike.
+With `--no-repeats`, a word or phrase has no help if the latest help for its spelling in that
+paragraph was for the same entry. It works with or without `--mark-once`, and treats marked and
+recognized words alike.
 
     ᏩᏙ [thank you], ᏩᏙ, ᏩᏙ!
+    ᎠᎹ [water], ᎠᎹ, ᎠᎹ [salt], ᎠᎹ [water].
 
 - A paragraph ends at a blank line or at the end of its story. A line with only spaces is blank.
 - Case, spacing and how an accent was typed make no difference. Another inflection is another
   spelling, and a phrase isn't the same spelling as a word inside it.
 - Help for part of a word stays, and doesn't count as help for that spelling.
 - A word whose help is left out still counts for `--times`, `--absence` and the glossary.
-
-**An entry that's new, or back from a long absence, always has help,** even if another sense of its
-spelling has just had some. At other times only the spelling matters, so an ᎠᎹ that means "salt" is
-left bare after `ᎠᎹ [water]` if your learners have met "salt" lately.
 
 ## Finding what's left to mark
 `--unmarked` prints a line for each spelling that no mark covers any of, in order of first
@@ -137,9 +135,10 @@ Proved, for any stories and settings:
   `--times` times before, or is back from `--absence` lessons away. So a first appearance always
   is, and so is a new gloss for a familiar spelling. Without `--no-repeats`, just those have help.
 - **Repeats.** `--no-repeats` only takes help away, and what's left has the same wording and place.
-  A word or phrase loses its help exactly when its spelling has already had help in that paragraph,
-  unless its entry is new or back from `--absence` lessons away. Help for part of a word stays, and
-  takes none away. The story's text and the glossary's lines are the same as without the option.
+  A word or phrase loses its help exactly when the latest help for its spelling in that paragraph
+  was for the same entry. So it never does after help for another sense, or if its entry is new or
+  back from `--absence` lessons away. Help for part of a word stays, and takes none away. The
+  story's text and the glossary's lines are the same as without the option.
 - **Readers.** A reader is its whole story, in order, with nothing added but that help, a heading
   and a last line break if it had none. Each piece of help has its own mark's gloss, and its words
   and dictionary form where they're needed. It goes at the end of the word in which the mark ends,

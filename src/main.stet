@@ -18,7 +18,7 @@ data Options {
   absence: Count = 3,  // give help again after N lessons in a row without the entry
   lesson: Count?,      // print only lesson N, with the glossary up to there
   mark_once: Bool,     // recognize unmarked words from the marks in that story and earlier ones
-  no_repeats: Bool,    // leave out help for a spelling that has already had it in that paragraph
+  no_repeats: Bool,    // leave out help that repeats the latest for its spelling in that paragraph
   unmarked: Bool,      // list the words that still need a mark, in place of the readers
 } where (lesson else 1) <= files.size, "--lesson is past the last story"
 

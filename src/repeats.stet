@@ -1,5 +1,6 @@
-// Leaves out help for a spelling that has already had some in its paragraph.
+// Leaves out help that would repeat the latest help for its spelling in its paragraph.
 import ./boundaries { are_whole_words, is_whole_words }
+import ./entries { Entry }
 import ./fading { Pace }
 import ./paragraphs
 import ./stories { Story }
@@ -11,34 +12,34 @@ pub fn plan(lessons: [Story], pace: Pace) -> List<List<Bool>> {
   claim every lesson in 0..lessons.size { result[lesson] == left_in(lessons, lesson, pace) }
 
   due = fading.plan(lessons, pace)
-
-  // An entry that's new, or back from a long absence, has help even after another sense of its
-  // spelling has. Those are just the marks that would have help with --times 1.
-  vital = fading.plan(lessons, Pace { ..pace, times: 1 })
-  List.filled_by(lessons.size, lesson => thin_out(lessons[lesson], due[lesson], vital[lesson]))
+  prove every lesson in 0..lessons.size { due[lesson] == fading.due_in(lessons, lesson, pace) }
+  List.filled_by(lessons.size, lesson => thin_out(lessons[lesson], due[lesson]))
 }
 
-fn thin_out(story: Story, due: [Bool], vital: [Bool]) -> List<Bool> {
-  require due.size == story.marks.size and vital.size == story.marks.size
+fn thin_out(story: Story, due: [Bool]) -> List<Bool> {
+  require due.size == story.marks.size
   claim result.size == story.marks.size
-  claim every at in 0..story.marks.size { result[at] == is_left(story, due, vital, at) }
+  claim every at in 0..story.marks.size { result[at] == is_left(story, due, at) }
 
-  var kept = List<Bool>(), helped = Set<Text>(), done = 0
+  var kept = List<Bool>(), latest = Map<Text, Entry>(), done = 0
   for at, mark in story.marks {
     invariant done == if at == 0 { 0 } else { story.marks[at - 1].end }
     invariant kept.size == at
-    invariant every past in 0..at { kept[past] == is_left(story, due, vital, past) }
+    invariant every past in 0..at { kept[past] == is_left(story, due, past) }
     invariant every spelling: Text {
-      helped.has(spelling) == has_had_help(story, due, at, spelling, done)
+      every entry: Entry {
+        (latest.get(spelling) == entry) == is_latest_help(story, due, at, spelling, entry, done)
+      }
     }
 
     // Help is printed on the line on which its mark ends.
-    if paragraphs.has_break(story.text, done, mark.end) { helped = Set() }
+    if paragraphs.has_break(story.text, done, mark.end) { latest = Map() }
     done = mark.end
 
     if due[at] and is_whole_words(story.text, mark.start, mark.end) {
-      is_first = helped.put(spelling_at(story.text, mark.start, mark.end))
-      kept.push(is_first or vital[at])
+      spelling = spelling_at(story.text, mark.start, mark.end)
+      kept.push(latest.get(spelling) != mark.entry)
+      latest[spelling] = mark.entry
     } else {
       kept.push(due[at])
     }
@@ -52,33 +53,51 @@ pub spec fn left_in(lessons: [Story], lesson: Int, pace: Pace) -> [Bool] {
   require 0 <= lesson < lessons.size
 
   due = fading.due_in(lessons, lesson, pace)
-  vital = fading.due_in(lessons, lesson, Pace { ..pace, times: 1 })
-  range_list(0, lessons[lesson].marks.size).map(at => is_left(lessons[lesson], due, vital, at))
+  range_list(0, lessons[lesson].marks.size).map(at => is_left(lessons[lesson], due, at))
 }
 
-spec fn is_left(story: Story, due: [Bool], vital: [Bool], at: Int) -> Bool {
-  due.get(at) == true and (vital.get(at) == true or not is_repeat(story, due, at))
+spec fn is_left(story: Story, due: [Bool], at: Int) -> Bool {
+  due.get(at) == true and not is_repeat(story, due, at)
 }
 
-// Whether the mark is on whole words whose spelling has had `help` earlier in its paragraph.
+// Whether the mark is on whole words whose latest `help` in its paragraph was for the same entry.
 spec fn is_repeat(story: Story, help: [Bool], at: Int) -> Bool {
   mark = story.marks.get(at) else return false
+  spelling = spelling_at(story.text, mark.start, mark.end)
   are_whole_words(story.text, mark.start, mark.end)
-    and has_had_help(story, help, at, spelling_at(story.text, mark.start, mark.end), mark.end)
+    and is_latest_help(story, help, at, spelling, mark.entry, mark.end)
 }
 
-// Whether one of the first `count` marks has help for the spelling, in the paragraph at `here`.
-spec fn has_had_help(story: Story, help: [Bool], count: Int, spelling: Text, here: Int) -> Bool {
+// Whether one of the first `count` marks has help for the spelling as this entry, in the paragraph
+// at `here`, and none of them since has help for it as another.
+spec fn is_latest_help(
+  story: Story,
+  help: [Bool],
+  count: Int,
+  spelling: Text,
+  entry: Entry,
+  here: Int,
+) -> Bool {
   any at, mark in story.marks {
     at < count
-      and help.get(at) == true
-      and vocabulary.teaches(story, mark, spelling)
+      and has_help_for(story, help, at, spelling)
+      and mark.entry == entry
       and not paragraphs.is_parted(story.text, mark.end, here)
+      and every later, other in story.marks {
+        if at < later < count and has_help_for(story, help, later, spelling) {
+          other.entry == entry
+        }
+      }
   }
 }
 
-// What must never happen: the option adds help, or leaves a word bare though no help for its
-// spelling is printed earlier in the paragraph.
+spec fn has_help_for(story: Story, help: [Bool], at: Int, spelling: Text) -> Bool {
+  mark = story.marks.get(at) else return false
+  help.get(at) == true and vocabulary.teaches(story, mark, spelling)
+}
+
+// What must never happen: the option adds help, or leaves a word bare though the latest help that's
+// printed for its spelling in the paragraph isn't its own entry's.
 pub proof fn only_repeats_are_left_out(lessons: [Story], pace: Pace, lesson: Size, at: Size) {
   require lesson < lessons.size and at < lessons[lesson].marks.size
 
@@ -87,20 +106,19 @@ pub proof fn only_repeats_are_left_out(lessons: [Story], pace: Pace, lesson: Siz
   claim if left[at] { due[at] }
   claim if due[at] and not left[at] { is_repeat(lessons[lesson], left, at) }
 
-  spec vital = fading.due_in(lessons, lesson, Pace { ..pace, times: 1 })
-  the_first_is_left(lessons[lesson], due, vital, left, at)
+  the_first_is_left(lessons[lesson], due, left, at)
 }
 
-proof fn the_first_is_left(story: Story, due: [Bool], vital: [Bool], left: [Bool], at: Int) {
+proof fn the_first_is_left(story: Story, due: [Bool], left: [Bool], at: Int) {
   require 0 <= at < story.marks.size and left.size == story.marks.size
-  require every each in 0..left.size { left[each] == is_left(story, due, vital, each) }
+  require every each in 0..left.size { left[each] == is_left(story, due, each) }
   decreases at
   claim if is_repeat(story, due, at) { is_repeat(story, left, at) }
 
   prove every sooner in 0..at {
     if is_repeat(story, due, sooner) { is_repeat(story, left, sooner) }
   } by {
-    the_first_is_left(story, due, vital, left, sooner)
+    the_first_is_left(story, due, left, sooner)
   }
 }
 
@@ -120,11 +138,9 @@ pub proof fn no_sense_is_read_as_another(
   spec spelling = spelling_at(story.text, mark.start, mark.end)
   spec left = left_in(lessons, lesson, pace)
 
-  require left[seen] and vocabulary.teaches(story, story.marks[seen], spelling)
+  require has_help_for(story, left, seen, spelling)
   require story.marks[seen].entry != mark.entry
-  require every later in seen + 1..at {
-    not (left[later] and vocabulary.teaches(story, story.marks[later], spelling))
-  }
+  require every later in seen + 1..at { not has_help_for(story, left, later, spelling) }
 
   claim left[at] == fading.due_in(lessons, lesson, pace)[at]
 

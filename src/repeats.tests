@@ -44,16 +44,23 @@ test "a spelling that was only met without help hasn't had any" {
   expect thinned(["[a||x] [a||x] [a||y]", "[a||x] [a||y]"], times: 2) == "a a [y]"
 }
 
-test "a new sense has help, even after another sense of its spelling" {
-  expect thinned(["[ᎠᎹ||water] [ᎠᎹ||salt] [ᎠᎹ||salt] [ᎠᎹ||water]"]) == "ᎠᎹ [water] ᎠᎹ [salt] ᎠᎹ ᎠᎹ"
+test "a sense has help after another sense of its spelling" {
+  expect thinned(["[ᎠᎹ||water] [ᎠᎹ||salt] [ᎠᎹ||salt] [ᎠᎹ||water]"])
+    == "ᎠᎹ [water] ᎠᎹ [salt] ᎠᎹ ᎠᎹ [water]"
   expect thinned(["[Ama||water] [ama||water]"]) == "Ama [water] ama [water]"
   expect thinned(["[[a||x]||y]"]) == "a [x] [y]"
 }
 
-test "so has a sense that's back from a long absence, but not one that was met lately" {
+test "that goes for one that was met lately too, but only while it's due" {
   course: List<Str> = ["[a||y]", "", "[a||x] [a||y] [a||y]"]
   expect thinned(course, times: each(1, 9), absence: 1) == "a [x] a [y] a"
-  expect thinned(course, absence: 2) == "a [x] a a"
+  expect thinned(course, absence: 2) == "a [x] a [y] a"
+  expect thinned(course, times: 1, absence: 2) == "a [x] a a"
+}
+
+test "another sense only counts if it had help, as a whole word" {
+  expect thinned(["[a||y] [a||y]", "[a||x] [a||y] [a||x]"], times: 2) == "a [x] a a"
+  expect thinned(["[a||x] [a||y]b [a||x]"]) == "a [x] ab [a = y] a"
 }
 
 test "the help that's left matches the model's" (strokes: Strokes, absence: Few) {
