@@ -600,6 +600,47 @@ test "--no-repeats gives help again when a spelling changes its sense" with scen
   })
 }
 
+test "an ellipsis or a row of hyphens parts two words" with scenarios {
+  with_tool(() => {
+    write_file(
+      "1.txt",
+      "[ᎩᏟ||dog] [ᏩᏙ||thank you]...ᎩᏟ\nᏩᏙ…ᎩᏟ--ᏩᏙ....ᎩᏟ---\nᏩᏙ-ᎩᏟ ᏩᏙ..ᎩᏟ ᏩᏙ/ᎩᏟ ᏩᏙ,ᎩᏟ\n",
+    )
+    expect run_command("--mark-once --times 9 1.txt") == CommandResult {
+      stdout: """
+        Lesson 1
+        ========
+
+        ᎩᏟ [dog] ᏩᏙ [thank you]...ᎩᏟ [dog]
+        ᏩᏙ [thank you]…ᎩᏟ [dog]--ᏩᏙ [thank you]....ᎩᏟ [dog]---
+        ᏩᏙ-ᎩᏟ ᏩᏙ..ᎩᏟ ᏩᏙ/ᎩᏟ ᏩᏙ,ᎩᏟ
+
+        Glossary through lesson 1
+        =========================
+
+        ᎩᏟ: dog (from lesson 1, met 4 times)
+        ᏩᏙ: thank you (from lesson 1, met 3 times)
+
+        """,
+    }
+  })
+}
+
+test "--unmarked lists the word after an ellipsis or a row of hyphens" with scenarios {
+  with_tool(() => {
+    write_file("1.txt", "[ᏩᏙ||thank you]...ᎩᏟ ᎠᎹ--ᎩᏟ…ᎠᎹ a.ma tsi-sa\n")
+    expect run_command("--unmarked 1.txt") == CommandResult {
+      stdout: """
+        1.txt:1:19: ᎩᏟ (2 times)
+        1.txt:1:22: ᎠᎹ (2 times)
+        1.txt:1:32: a.ma (1 time)
+        1.txt:1:37: tsi-sa (1 time)
+
+        """,
+    }
+  })
+}
+
 // Saves each story under the number of its lesson, from 0, and returns those names.
 fn write_drafts(course: [drafts.Draft]) -> List<Text> {
   for lesson, draft in course { write_file("{lesson}", draft.source) }
