@@ -206,3 +206,13 @@ pub proof fn no_word_ends_before_a_letter(text: Str, at: Size) {
     or '\u{ab30}' <= next <= '\u{ab6f}')
   claim next != '¹' and next != '²' and next != '³' and not ('⁰' <= next <= '⁹')
 }
+
+// What must never happen either: a word runs on over a dash or an ellipsis, however that was typed,
+// so that the word after it is lost.
+pub proof fn no_word_runs_over_a_pause(text: Str, from: Size, pause: Size) {
+  require from <= pause < text.size and utf8_whole(text, pause)
+  require utf8_point(text, pause) is '—' | '–' | '…'
+    or (appears_at(text, "...", pause) and text.bytes.get(pause - 1) != '.')
+    or (appears_at(text, "--", pause) and text.bytes.get(pause - 1) != '-')
+  claim first_end_from(text, from) <= pause
+}

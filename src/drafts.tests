@@ -16,6 +16,9 @@ pub table Symbol | source: Str | text: Str  | same_as: Str | kind: Kind {
   left_bracket   | "("         | "("        | "("          | :sign
   right_bracket  | ")"         | ")"        | ")"          | :sign
   dash           | "—"         | "—"        | "—"          | :dash
+  ellipsis       | "…"         | "…"        | "…"          | :dash
+  dot            | "."         | "."        | "."          | :sign
+  hyphen         | "-"         | "-"        | "-"          | :letter
   space          | " "         | " "        | " "          | :space
   line           | "\r\n"      | "\r\n"     | " "          | :space
   blank_line     | "\n \n"     | "\n \n"    | " "          | :space
@@ -30,8 +33,10 @@ pub type Stroke =
   | marked_word(Symbol)
   | phrase_twice(marked_gap: Symbol, unmarked_gap: Symbol)
   | bracketed(Symbol)
+  | row(is_dots: Bool, size: RowSize)
   | next_lesson
 
+pub type RowSize = Int where 1 <= it <= 4
 pub type Strokes = List<Stroke> where it.size <= 30
 
 data Cell { symbol: Symbol, line: Int, column: Int }
@@ -77,6 +82,11 @@ fn Draft.press(edit self, stroke: Stroke) {
     :bracketed(symbol) => {
       @press_all([:symbol(:left_bracket), :symbol(symbol), :symbol(:right_bracket)])
     }
+    :row(is_dots, size) => {
+      for _ in 0..size {
+        @press(:symbol(if is_dots { :dot } else { :hyphen }))
+      }
+    }
     :next_lesson => while not @open.is_empty() { @close(false) }
   }
 }
@@ -99,7 +109,22 @@ fn Draft.close(edit self, is_new_sense: Bool) {
 
 fn indexes(from: Int, to: Int) -> List<Int> { List.filled_by(to - from, at => from + at) }
 
-fn Draft.kind(self, at: Int) -> Kind { @cells.get(at)?.symbol.kind else :space }
+fn Draft.kind(self, at: Int) -> Kind {
+  if @is_in_long_row(at) { :dash } else { @cells.get(at)?.symbol.kind else :space }
+}
+
+// Three or more dots in a row, or two or more hyphens, are one dash.
+fn Draft.is_in_long_row(self, at: Int) -> Bool {
+  symbol = @cells.get(at)?.symbol else return false
+  if symbol is not :dot | :hyphen { return false }
+
+  rows = indexes(0, @cells.size).split_where(other => @cells[other].symbol != symbol)
+  rows.any(row => row.has(at) and row.size >= if symbol == :dot { 3 } else { 2 })
+}
+
+fn Draft.is_inside_dash(self, at: Int) -> Bool {
+  @is_in_long_row(at) and @cells.get(at - 1)?.symbol == @cells[at].symbol
+}
 
 fn Draft.text(self, from: Int, to: Int) -> Text {
   @cells[from..to].map(cell => cell.symbol.text).join("")
@@ -155,6 +180,8 @@ fn Draft.has_blank_line(self, from: Int, to: Int) -> Bool {
 
 fn Draft.is_open_to(self, fit: Stretch) -> Bool {
   @is_whole(fit)
+    and not @is_inside_dash(fit.start)
+    and not @is_inside_dash(fit.end)
     and not @has_blank_line(fit.start, fit.end)
     and @marks.filter(mark => overlaps(mark, fit.start, fit.end)).all(mark => {
       mark.start <= fit.start and fit.end <= mark.end and @words_in(mark).size > @words_in(fit).size
@@ -249,7 +276,7 @@ pub fn expected(drafts: [Draft], is_marked_once: Bool) -> Expected {
 
     for (from, to) in draft.words().map(word => draft.as_listed(word)) {
       has_letter = draft.cells[from..to].any(cell => {
-        cell.symbol.kind == :letter and cell.symbol != :escape
+        cell.symbol.kind == :letter and cell.symbol is not :escape | :hyphen
       })
 
       if has_letter and not marks.any(mark => overlaps(mark, from, to)) {

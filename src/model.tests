@@ -21,6 +21,10 @@ pub table Gap | text: Str {
   line        | ".\r\n"
   blank_line  | "\n \r\n"
   dash        | "—"
+  ellipsis    | "…"
+  three_dots  | "..."
+  four_dots   | "...."
+  two_hyphens | "--"
   quotes      | "!” “"
 }
 
@@ -30,6 +34,8 @@ pub table Suffix | text: Str {
   long           | "yi:"
   glottal        | "yi:?"
   dropped_vowel  | "(i)"
+  one_hyphen     | "-yi"
+  two_dots       | "..yi"
 }
 
 // A compound is one word made of two marks. A phrase is a mark around two marked words.
