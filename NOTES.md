@@ -34,10 +34,11 @@ None.
 - In help and the glossary, spaces and line breaks within a mark's part become one space, and those
   around it are dropped. In the story they all stay, even just inside a mark's `[`.
 - A byte-order mark is dropped, and a last line break is added if it's missing. Line endings are kept.
-- A word ends at a space, an en dash or an em dash. Help goes before the punctuation that follows
-  it, but after an apostrophe or a single quote, which may be a glottal stop. It also goes after a
-  `:`, `?` or `)` at the word's end, unless a mark ends just before that. So `[a||x]ma:` prints as
-  `ama: [a = x]`.
+- Help goes before the punctuation that follows a word, but after an apostrophe or a single quote,
+  which may be a glottal stop. It also goes after a `:`, `?` or `)` at the word's end, unless a mark
+  ends just before that. So `[a||x]ma:` prints as `ama: [a = x]`.
+- A row of three or more dots, or of two or more hyphens, is one sign, even if a mark starts or ends
+  inside it. So help never goes inside one, and a taught `wado.` isn't recognized in `wado...`.
 - A `:` or `?` just after a mark is punctuation, even if another mark covers it. So `[ama||x]:`
   prints as `ama [x]:`, and a sign for length or the glottal stop belongs inside the mark.
 - A word that's hyphenated across two lines is two words.
@@ -52,11 +53,12 @@ None.
 - The glossary lists each other spelling that was marked for an entry, unless only its case differs.
 
 With `--mark-once` or `--unmarked`:
-- The punctuation around a word is `. , ; : ! ? … " “ ” « » ( )`. An apostrophe, a single quote or a
+- The punctuation around a word is `. , ; : ! ? " “ ” « » ( )`. An apostrophe, a single quote or one
   hyphen is part of the word, so `ama` isn't recognized in `‘ama’`.
 - A mark on nothing but punctuation teaches nothing, and covers no word.
 - A phrase's punctuation and dashes have to be as they were taught, so `osda sunalei` isn't
-  recognized in `osda, sunalei` or `osda—sunalei`. A line with only spaces on it is blank.
+  recognized in `osda, sunalei` or `osda—sunalei`. `…` and `...` are different signs, as are `—` and
+  `--`. A line with only spaces on it is blank.
 - A written phrase is only longer if it takes in another word, or part of one. So nothing is
   recognized in `[ama:||salt]`, and `osda sunalei` isn't in `[osda sunalei!||hello]`.
 - If `ama` and `ama:` were taught with the same entry, an unmarked `ama:` is one appearance, of

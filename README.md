@@ -22,6 +22,10 @@ An *entry* is a dictionary form with a gloss, so `[ᎠᎹ||water]` and `[ᎠᎹ|
 separately. Unmarked words aren't counted, so mark an entry every time, with the same form and
 gloss, or else use `--mark-once`. To print `[`, `]`, `|` or `\`, put a `\` before it.
 
+A word ends at a space, a dash or an ellipsis. An ellipsis (`…`, or three or more dots in a row), or
+two or more hyphens in a row, is treated just as an em dash is. One hyphen, one or two dots, a `/`
+or a `,` between letters leaves one word.
+
 ## Running it
 `stet build` writes the program to tmp/main. Name the stories in lesson order. If you use a `*`,
 number the files 01, 02 and so on, or else 10 comes before 2.
@@ -142,8 +146,9 @@ Proved, for any stories and settings:
 - **Readers.** A reader is its whole story, in order, with nothing added but that help, a heading
   and a last line break if it had none. Each piece of help has its own mark's gloss, and its words
   and dictionary form where they're needed. It goes at the end of the word in which the mark ends,
-  so never just before a syllable, a Latin letter, an accent or an apostrophe. Nor does it go just
-  before a `:`, `?` or `)`, unless a mark or a recognized word ends there.
+  so never just before a syllable, a Latin letter, an accent, an apostrophe or a single hyphen. Nor
+  does it go just before a `:`, `?` or `)`, unless a mark or a recognized word ends there. No word
+  runs on over a dash or an ellipsis, however that was typed.
 - **The glossary.** It has one line for each entry that has been met, with the form, gloss and
   lesson of its first mark, and how many marks it has had. It has one for each other spelling of an
   entry, and no more.
@@ -160,10 +165,10 @@ Proved, for any stories and settings:
 
 Where the proofs stop:
 - They're about runs that finish. That no story makes the program crash or hang is only tested.
-- A word ends at a space or a dash, less the punctuation before that. A last `:` or `?` that a mark
-  stops short of counts as punctuation, even if it was meant as a sign for length or the glottal
-  stop. **`--mark-once` can stop short of one by itself:** if you've only taught `ama`, an unmarked
-  `ama:` prints as `ama [water]:`.
+- A word ends at a space, a dash or an ellipsis, less the punctuation before that. A last `:` or `?`
+  that a mark stops short of counts as punctuation, even if it was meant as a sign for length or the
+  glottal stop. **`--mark-once` can stop short of one by itself:** if you've only taught `ama`, an
+  unmarked `ama:` prints as `ama [water]:`.
 - A line ends with LF or CR LF. A story saved with "CR only" line endings counts as one line, and so
   as one paragraph.
 - They take Stet's libraries as given for reading files and the command line, and for what Unicode

@@ -4,31 +4,35 @@ part proofs/boundaries
 import ./spacing
 
 // Returns the end of the word that reaches `at`, before any punctuation that follows it. Latin
-// spellings use colons, question marks, apostrophes and digits inside words, so only a space or a
-// dash is sure to end one.
+// spellings use colons, question marks, apostrophes and digits inside words, so only a space, a
+// dash or an ellipsis is sure to end one.
 pub fn word_end(text: Str, at: Size) -> Size {
-  require text.is_boundary(at)
+  require at <= text.size
   claim result == first_end_from(text, at)
 
   var end = at
   for next in at..text.size {
-    invariant text.is_boundary(end) and first_end_from(text, at) == first_end_from(text, end)
+    invariant at <= end <= next and first_end_from(text, at) == first_end_from(text, end)
+    invariant end == next or kind_at(text, end) is :punctuation
     invariant every between in end..next { kind_at(text, between) is :punctuation | :continuation }
-    invariant every between in next..end { kind_at(text, between) is :continuation }
 
-    (c, size) = text.bytes.decode_char(next) else continue
-    proof whole_character(text, next)
     proof skips_punctuation(text, end, next)
-    proof starts_a_character(text, end)
-    if is_word_break(c) { return end }
-    if not is_outer_punctuation(c) {
-      proof passes_letter(text, end, next)
-      end = next + size
+    match kind(text, next) {
+      :word_break => return end
+      :letter => end = next + 1
+      :continuation => if end == next { end += 1 }
+      :punctuation => {}
     }
   }
 
   proof skips_punctuation(text, end, text.size)
-  proof starts_a_character(text, end)
+  end
+}
+
+// Returns the end of the character that starts at `at`, or of the row that stands for one.
+pub fn character_end(text: Str, at: Size) -> Size {
+  var end = at + 1
+  while end < text.size and kind(text, end) is :continuation { end += 1 }
   end
 }
 
@@ -56,8 +60,11 @@ pub fn is_word_start(text: Str, at: Size) -> Bool {
   for previous in reverse 0..at {
     invariant has_letter_before(text, at) == has_letter_before(text, previous)
 
-    (c, _) = text.bytes.decode_char(previous) else continue
-    if not is_outer_punctuation(c) { return is_word_break(c) }
+    match kind(text, previous) {
+      :letter => return false
+      :word_break => return true
+      :punctuation | :continuation => {}
+    }
   }
 
   true
@@ -72,10 +79,11 @@ pub fn is_whole_words(text: Str, start: Size, end: Size) -> Bool {
 }
 
 pub fn has_letter(text: Str, start: Size, end: Size) -> Bool {
+  require end <= text.size
   claim result == has_letter_between(text, start, end)
 
   for at in start..end {
-    if text.bytes.decode_char(at) is some((c, _)) and is_letter(c) { return true }
+    if is_letter_at(text, at) { return true }
   }
 
   false
@@ -88,57 +96,98 @@ fn is_inside_word(text: Str, at: Size) -> Bool {
   for next in at..text.size {
     invariant has_letter_after(text, at) == has_letter_after(text, next)
 
-    (c, _) = text.bytes.decode_char(next) else continue
-    if not is_outer_punctuation(c) { return is_letter(c) and not is_word_start(text, at) }
+    match kind(text, next) {
+      :letter => return not is_word_start(text, at)
+      :word_break => return false
+      :punctuation | :continuation => {}
+    }
   }
 
   false
 }
 
-pub fn is_one_word(text: Str) -> Bool {
-  claim result == has_no_break(utf8_chars(text))
+pub fn is_one_word(text: Str, start: Size, end: Size) -> Bool {
+  require start < end <= text.size
+  claim result == has_no_break(text, start, end)
 
-  not text.char_list().any(is_word_break)
+  for at in start..end {
+    if kind(text, at) is :word_break { return false }
+  }
+
+  kind(text, start) is not :continuation
 }
 
-// Whether the character belongs to a word wherever it stands. Digits and apostrophes do too.
-pub fn is_letter(c: Char) -> Bool {
-  claim result == (kind_of(Int(c)) == :letter)
+// Whether what starts here belongs to a word, even at its edge. Digits and apostrophes do too.
+pub fn is_letter_at(text: Str, at: Size) -> Bool {
+  require at < text.size
 
-  not is_word_break(c) and not is_outer_punctuation(c)
+  kind(text, at) is :letter
 }
 
-fn is_word_break(c: Char) -> Bool {
-  claim result == (kind_of(Int(c)) == :word_break)
+// What starts at a byte. A `continuation` is the middle of a character. A long row of dots or
+// hyphens stands for one character, an ellipsis or a dash, so nothing can start or end inside it.
+type Kind = letter | punctuation | word_break | continuation
 
-  c.is_space() or c is '—' | '–'
+fn kind(text: Str, at: Size) -> Kind {
+  require at < text.size
+  claim result == kind_at(text, at)
+
+  (c, _) = text.bytes.decode_char(at) else return :continuation
+  if (c == '.' and is_in_row(text, at, 3)) or (c == '-' and is_in_row(text, at, 2)) {
+    return if text.get(at - 1) == text[at] { :continuation } else { :word_break }
+  }
+
+  if c.is_space() or c is '—' | '–' | '…' { return :word_break }
+  if is_outer_punctuation(c) { :punctuation } else { :letter }
+}
+
+// Whether the byte at `at` is one of at least `size` in a row that are all the same.
+fn is_in_row(text: Str, at: Size, size: Size) -> Bool {
+  require at < text.size
+
+  var start = at, end = at + 1
+  while end - start < size and text.get(start - 1) == text[at] { start -= 1 }
+  while end - start < size and text.get(end) == text[at] { end += 1 }
+  end - start >= size
 }
 
 // An apostrophe isn't here, since it may be a glottal stop.
 fn is_outer_punctuation(c: Char) -> Bool {
-  c is '.' | ',' | ';' | ':' | '!' | '?' | '…' | '"' | '“' | '”' | '«' | '»' | '(' | ')'
+  c is '.' | ',' | ';' | ':' | '!' | '?' | '"' | '“' | '”' | '«' | '»' | '(' | ')'
 }
 
-// What starts at a byte. A `continuation` is the middle of a character.
-type Kind = letter | punctuation | word_break | continuation
-
 spec fn kind_of(code: Int) -> Kind {
-  if spacing.is_space(code) or code == '—' or code == '–' { return :word_break }
-  punctuation: List<Int> = ['.', ',', ';', ':', '!', '?', '…', '"', '“', '”', '«', '»', '(', ')']
+  if spacing.is_space(code) or code == '—' or code == '–' or code == '…' { return :word_break }
+  punctuation: List<Int> = ['.', ',', ';', ':', '!', '?', '"', '“', '”', '«', '»', '(', ')']
   if punctuation.has(code) { :punctuation } else { :letter }
 }
 
 spec fn kind_at(text: [u8], at: Int) -> Kind {
   if not (0 <= at < text.size) { return :word_break }
+  if is_in_long_row(text, at) {
+    return if text.get(at - 1) == text[at] { :continuation } else { :word_break }
+  }
+
   if utf8_whole(text, at) { kind_of(utf8_point(text, at)) } else { :continuation }
+}
+
+// Whether the byte is one of three dots in a row, or of two hyphens.
+spec fn is_in_long_row(text: [u8], at: Int) -> Bool {
+  appears_at(text, "...", at - 2)
+    or appears_at(text, "...", at - 1)
+    or appears_at(text, "...", at)
+    or appears_at(text, "--", at - 1)
+    or appears_at(text, "--", at)
 }
 
 pub spec fn is_sign_at(text: [u8], at: Int) -> Bool {
   0 <= at < text.size and text[at] is ':' | '?' | ')'
 }
 
-pub spec fn has_no_break(chars: [Int]) -> Bool {
-  every c in chars { kind_of(c) != :word_break }
+// Whether there's no break from `start` to `end`, not even the rest of one that began sooner.
+pub spec fn has_no_break(text: [u8], start: Int, end: Int) -> Bool {
+  kind_at(text, start) != :continuation
+    and every at in start..end { kind_at(text, at) != :word_break }
 }
 
 // Whether a letter comes before the next break.
@@ -187,7 +236,7 @@ pub spec fn first_end_from(text: [u8], at: Int) -> Int {
 }
 
 // What must never happen, whatever counts as punctuation: a word is taken to end just before a
-// syllable, a Latin letter, a digit, an accent or an apostrophe.
+// syllable, a Latin letter, a digit, an accent, an apostrophe or a single hyphen.
 pub proof fn no_word_ends_before_a_letter(text: Str, at: Size) {
   require at < text.size and utf8_whole(text, at) and is_word_end(text, at)
 
@@ -198,6 +247,7 @@ pub proof fn no_word_ends_before_a_letter(text: Str, at: Size) {
     or '0' <= next <= '9'
     or 'À' <= next <= '\u{36f}')
   claim next != '\'' and next != '’'
+  claim next != '-' or appears_at(text, "--", at)
 
   // The later blocks of Latin letters, such as ạ, ṿ and ꞌ, and the raised digits for tone.
   claim not ('\u{1d00}' <= next <= '\u{1eff}'

@@ -72,7 +72,7 @@ spec fn wording(mark: Mark, text: [u8]) -> [u8] {
 
 spec fn is_whole_word(mark: Mark, text: [u8]) -> Bool {
   not has_letter_before(text, mark.start)
-    and has_no_break(utf8_chars(mark.spelling(text)))
+    and has_no_break(text, mark.start, mark.end)
     and boundaries.is_word_end(text, mark.end)
 }
 
@@ -93,6 +93,7 @@ pub proof fn no_spelling_is_cut_short(story: Story, at: Size) {
   claim (any mark in story.marks { mark.end == cut })
     or cut == story.text.size
     or is_in_no_spelling(utf8_point(story.text, cut))
+    or appears_at(story.text, "--", cut)
 }
 
 spec fn is_in_no_spelling(code: Int) -> Bool {
@@ -190,7 +191,8 @@ fn help_for(mark: Mark, text: Str, at: Size) -> Help {
   }
 
   words = mark.words(text)
-  is_alone = at == mark.end and is_word_start(text, mark.start) and is_one_word(words)
+  is_alone =
+    at == mark.end and is_word_start(text, mark.start) and is_one_word(text, mark.start, mark.end)
   Help {
     words: if is_alone { none } else { words },
     form: if words == mark.form { none } else { mark.form },

@@ -50,6 +50,20 @@ test "a sign that a mark stops short of is punctuation" {
   expect with_all_help("[[a||x] [b||y]?||z]") == "a [x] b [y]? [a b? = z]"
 }
 
+test "an ellipsis or a row of hyphens is treated as an em dash is" {
+  dash = each("—", "…", "...", "....", "--", "---")
+  expect with_all_help("[a||x]{dash}[b||y]{dash}") == "a [x]{dash}b [y]{dash}"
+  expect with_all_help("[a||x]ma?{dash}b") == "ama? [a = x]{dash}b"
+  expect with_all_help("[a{dash}b||x]") == "a{dash}b [a{dash}b = x]"
+  expect with_all_help("[a{dash}||x] b") == "a{dash} [a{dash} = x] b"
+  expect with_all_help("[a{dash}||x]b") == "a{dash}b [a{dash} = x]"
+}
+
+test "help never goes inside an ellipsis or a row of hyphens, even if a mark ends there" {
+  expect with_all_help("[a.||x].. b") == "a... [a. = x] b"
+  expect with_all_help("[a-||x][-b||y] c") == "a--b [a- = x] [-b = y] c"
+}
+
 test "without help, a reader is its story" (a: Text, b: Text) {
   words = "{a}ᎠᎹ{b}"
   story = stories.parse("\u{feff}{escaped(a)}[ᎠᎹ||water]{escaped(b)}")

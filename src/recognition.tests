@@ -30,6 +30,11 @@ test "a phrase's punctuation has to be spaced as it was taught" {
     == ["a, b=x", "« c»=y"]
 }
 
+test "an ellipsis or a row of hyphens only fits as a whole, and as it was taught" {
+  expect marks_in(["[a...b||x] [c.||y] [d--||z]", "a...b a…b a b c... d--- d--"])
+    == ["a...b=x", "d--=z"]
+}
+
 test "phrases overlap and hold words, and the shorter of two that end together is first" {
   expect marks_in(["[a b||x] [b c||y] [c||z]", "a b c"]) == ["a b=x", "c=z", "b c=y"]
   expect marks_in(["[b c||y] [c||z]", "[a b c||w]"]) == ["c=z", "b c=y", "a b c=w"]

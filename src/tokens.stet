@@ -1,11 +1,11 @@
 // Cuts a text into its words and the punctuation between them.
 import unicode
-import ./boundaries { is_letter, word_end }
+import ./boundaries { character_end, is_letter_at, word_end }
 
 // A stretch of a story's text, as byte offsets.
 pub data Span { start: Size, end: Size }
 
-// A word without the punctuation around it, or else one dash or sign of punctuation.
+// A word without the punctuation around it, or else one dash, ellipsis or sign of punctuation.
 pub data Token { span: Span, is_word: Bool }
 
 // Spaces are left out.
@@ -14,8 +14,8 @@ pub fn of(text: Str) -> List<Token> {
   for (start, c) in unicode.char_indices(text) {
     if start < end or c.is_space() { continue }
 
-    is_word = is_letter(c)
-    end = if is_word { word_end(text, start) } else { start + c.utf8_size() }
+    is_word = is_letter_at(text, start)
+    end = if is_word { word_end(text, start) } else { character_end(text, start) }
     tokens.push(Token { span: Span { start, end }, is_word })
   }
 

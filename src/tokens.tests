@@ -12,6 +12,8 @@ test shown {
   ""                     => ""
   "“ᎠᎹ!”\u{a0}ᎩᏟ—ᏪᏌ\r\n" => "“ <ᎠᎹ> ! ” <ᎩᏟ> — <ᏪᏌ>"
   "a:ma: a?a? … 1."      => "<a:ma> : <a?a> ? … <1> ."
+  "a…b...c--d....e---"   => "<a> … <b> ... <c> -- <d> .... <e> ---"
+  "a..b a.. a-.-b -a-"   => "<a..b> <a> . . <a-.-b> <-a->"
   "‘a’ a-ma a\u{301}"    => "<‘a’> <a-ma> <a\u{301}>"
 }
 

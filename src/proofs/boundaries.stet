@@ -2,7 +2,7 @@ part of boundaries
 
 proof fn starts_a_character(text: Str, at: Int) {
   require text.is_boundary(at)
-  claim kind_at(text, at) != :continuation
+  claim at == text.size or utf8_whole(text, at)
 
   utf8_chars_cut(text, at)
   if at < text.size { utf8_rest(text.bytes[at..]) }
@@ -23,17 +23,6 @@ proof fn skips_punctuation(text: Str, from: Int, to: Int) {
   claim every at in from..=to { has_letter_after(text, at) == has_letter_after(text, to) }
 
   if from < to { skips_punctuation(text, from + 1, to) }
-}
-
-// No word ends in the punctuation before a letter, or inside that letter.
-proof fn passes_letter(text: Str, from: Int, letter: Int) {
-  require 0 <= from <= letter < text.size, kind_at(text, letter) is :letter
-  require every at in from..letter { kind_at(text, at) is :punctuation | :continuation }
-
-  spec after = letter + utf8_width(text[letter])
-  claim first_end_from(text, from) == first_end_from(text, after)
-
-  skips_punctuation(text, from, letter)
 }
 
 // A word that can end before a run of signs can end anywhere in it, or just after it.
