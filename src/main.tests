@@ -641,6 +641,46 @@ test "--unmarked lists the word after an ellipsis or a row of hyphens" with scen
   })
 }
 
+test "a sense that's marked in quotes is a second sense, whichever quotes they are" with scenarios {
+  with_tool(() => {
+    (left, right) = each(("“", "”"), ("‘", "’"), ("'", "'"))
+    write_file("1.txt", "[ᎠᎹ||water] {left}[ᎠᎹ||salt]{right} ᎠᎹ\n")
+    expect run_command("--mark-once 1.txt") == CommandResult {
+      exit_code: 1,
+      stderr: "1.txt:1:26: ᎠᎹ needs a mark here, since it could be [ᎠᎹ: water] or [ᎠᎹ: salt]\n",
+    }
+  })
+}
+
+test "a mark in single quotes is on whole words, and its help stays where it was" with scenarios {
+  with_tool(() => {
+    write_file(
+      "1.txt",
+      "“‘[ᎩᏟ||dog],’” ᎩᏟ.\n\n'[osda ama||good water]' [ga||x]'du.\n\nᎩᏟ, ‘[ᎩᏟ||dog]’, ‘ᎩᏟ’. osda ama, ga.\n",
+    )
+    expect run_command("--mark-once --no-repeats --times 9 1.txt") == CommandResult {
+      stdout: """
+        Lesson 1
+        ========
+
+        “‘ᎩᏟ,’ [ᎩᏟ = dog]” ᎩᏟ.
+
+        'osda ama' [osda ama = good water] ga'du [ga = x].
+
+        ᎩᏟ [dog], ‘ᎩᏟ’, ‘ᎩᏟ’. osda ama [osda ama = good water], ga.
+
+        Glossary through lesson 1
+        =========================
+
+        ga: x (from lesson 1, met 1 time)
+        osda ama: good water (from lesson 1, met 2 times)
+        ᎩᏟ: dog (from lesson 1, met 4 times)
+
+        """,
+    }
+  })
+}
+
 // Saves each story under the number of its lesson, from 0, and returns those names.
 fn write_drafts(course: [drafts.Draft]) -> List<Text> {
   for lesson, draft in course { write_file("{lesson}", draft.source) }
