@@ -222,6 +222,14 @@ pub spec fn are_whole_words(text: [u8], start: Int, end: Int) -> Bool {
     and not (has_letter_before(text, end) and has_letter_after(text, end))
 }
 
+pub spec fn is_break_at(text: [u8], at: Int) -> Bool { kind_at(text, at) == :word_break }
+
+// Whether the byte is punctuation or a single quote, or else starts no character.
+pub spec fn may_be_left_out(text: [u8], at: Int) -> Bool {
+  kind_at(text, at) is :punctuation | :continuation
+    or (kind_at(text, at) is :letter and utf8_point(text, at) is '‘' | '’' | '\'')
+}
+
 // Whether something can be put here without cutting a word or a character.
 pub spec fn is_word_end(text: [u8], at: Int) -> Bool {
   kind_at(text, at) != :continuation and not has_letter_after(text, at)

@@ -11,6 +11,9 @@ pub table Symbol | source: Str | text: Str  | same_as: Str | kind: Kind {
   accent         | "\u{e1}"    | "\u{e1}"   | "\u{e1}"     | :letter
   split_accent   | "A\u{301}"  | "A\u{301}" | "\u{e1}"     | :letter
   escape         | `\|`        | "|"        | "|"          | :letter
+  left_quote     | "‘"         | "‘"        | "‘"          | :letter
+  right_quote    | "’"         | "’"        | "’"          | :letter
+  apostrophe     | "'"         | "'"        | "'"          | :letter
   colon          | ":"         | ":"        | ":"          | :sign
   quote          | "“"         | "“"        | "“"          | :sign
   left_bracket   | "("         | "("        | "("          | :sign
@@ -33,6 +36,7 @@ pub type Stroke =
   | marked_word(Symbol)
   | phrase_twice(marked_gap: Symbol, unmarked_gap: Symbol)
   | bracketed(Symbol)
+  | quoted_mark(Symbol, is_new_sense: Bool)
   | row(is_dots: Bool, size: RowSize)
   | next_lesson
 
@@ -81,6 +85,10 @@ fn Draft.press(edit self, stroke: Stroke) {
     }
     :bracketed(symbol) => {
       @press_all([:symbol(:left_bracket), :symbol(symbol), :symbol(:right_bracket)])
+    }
+    :quoted_mark(symbol, is_new_sense) => {
+      @press_all([:symbol(:left_quote), :open, :symbol(:a), :close(is_new_sense), :symbol(symbol)])
+      @press(:word(:right_quote))
     }
     :row(is_dots, size) => {
       for _ in 0..size {
@@ -174,6 +182,17 @@ fn Draft.is_whole(self, stretch: Stretch) -> Bool {
   words.size > 0 and words.all(word => stretch.start <= word.0 and word.1 <= stretch.end)
 }
 
+// A mark that's written may leave out single quotes too.
+fn Draft.is_marked_whole(self, mark: Stretch) -> Bool {
+  words = @words_in(mark)
+  left_out =
+    words.flat_map(word => indexes(word.0, word.1)).filter(at => not overlaps(mark, at, at + 1))
+  indexes(mark.start, mark.end).any(at => @kind(at) == :letter)
+    and left_out.all(at => @kind(at) == :sign or is_single_quote(@cells[at].symbol))
+}
+
+fn is_single_quote(symbol: Symbol) -> Bool { symbol is :left_quote | :right_quote | :apostrophe }
+
 fn Draft.has_blank_line(self, from: Int, to: Int) -> Bool {
   @text(from, to).replace(" ", "").replace("\r", "").contains("\n\n")
 }
@@ -192,7 +211,7 @@ fn Draft.is_open_to(self, fit: Stretch) -> Bool {
 fn fits_by_place(drafts: [Draft]) -> List<List<Stretch>> {
   taught = drafts.flat_map(past => {
     past.marks
-      .filter(mark => past.is_whole(mark))
+      .filter(mark => past.is_marked_whole(mark))
       .map(mark => (past.spelling(mark.start, mark.end), mark.gloss))
   })
 
@@ -232,12 +251,12 @@ pub fn helped(drafts: [Draft], is_marked_once: Bool, times: Int, absence: Int) -
     var given = List<Stretch>(), has_help = List<Bool>()
     for mark in marks_of(drafts[..lesson + 1], is_marked_once) {
       latest = given.last_where(other => {
-        draft.is_whole(other)
+        draft.is_marked_whole(other)
           and draft.spelling(other.start, other.end) == draft.spelling(mark.start, mark.end)
           and not draft.has_blank_line(other.end, mark.end)
       })
 
-      is_repeat = draft.is_whole(mark) and latest is some(seen) and seen.gloss == mark.gloss
+      is_repeat = draft.is_marked_whole(mark) and latest is some(seen) and seen.gloss == mark.gloss
       earlier = met.filter(meeting => meeting.0 == mark.gloss)
       is_recent = earlier.any(meeting => meeting.1 >= lesson - absence)
       is_helped = (earlier.size < times or not is_recent) and not is_repeat
@@ -276,7 +295,7 @@ pub fn expected(drafts: [Draft], is_marked_once: Bool) -> Expected {
 
     for (from, to) in draft.words().map(word => draft.as_listed(word)) {
       has_letter = draft.cells[from..to].any(cell => {
-        cell.symbol.kind == :letter and cell.symbol is not :escape | :hyphen
+        cell.symbol is :a | :capital | :syllable | :accent | :split_accent
       })
 
       if has_letter and not marks.any(mark => overlaps(mark, from, to)) {

@@ -41,6 +41,7 @@ pub table Suffix | text: Str {
 // A compound is one word made of two marks. A phrase is a mark around two marked words.
 pub type Shape =
   | whole(Word)
+  | quoted(Word)
   | after_prefix(Word)
   | before_suffix(Word, Suffix)
   | compound(Word, Word)
@@ -96,6 +97,10 @@ fn Course.write_shape(edit self, shape: Shape) {
       @write(word.source, word.words)
       @meet(word.words, word.form, word.gloss, :word)
     }
+    :quoted(word) => {
+      @write("‘{word.source},’", "‘{word.words},’")
+      @meet(word.words, word.form, word.gloss, :quoted_word)
+    }
     :after_prefix(word) => {
       @write("Ꮧ{word.source}", "Ꮧ{word.words}")
       @meet(word.words, word.form, word.gloss)
@@ -121,7 +126,7 @@ fn Course.write_shape(edit self, shape: Shape) {
   }
 }
 
-type Extent = part_of_word | word | phrase
+type Extent = part_of_word | word | quoted_word | phrase
 
 fn Course.meet(edit self, words: Str, form: Str, gloss: Str, extent: Extent = :part_of_word) {
   meeting = Meeting { words, form, gloss, lesson: @sources.size }

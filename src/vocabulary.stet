@@ -76,6 +76,17 @@ pub spec fn teaches(story: Story, mark: Mark, spelling: Text) -> Bool {
     and spelling_at(story.text, mark.start, mark.end) == spelling
 }
 
+// What must never happen: a mark is ignored, though nothing but punctuation and single quotes comes
+// between it and the breaks at `before` and `after`.
+pub proof fn no_quoted_mark_is_ignored(story: Story, mark: Mark, before: Int, after: Int) {
+  require story.marks.has(mark) and boundaries.has_letter_between(story.text, mark.start, mark.end)
+  require before < mark.start and mark.end <= after
+  require boundaries.is_break_at(story.text, before) and boundaries.is_break_at(story.text, after)
+  require every at in before + 1..mark.start { boundaries.may_be_left_out(story.text, at) }
+  require every at in mark.end..after { boundaries.may_be_left_out(story.text, at) }
+  claim teaches(story, mark, spelling_at(story.text, mark.start, mark.end))
+}
+
 // The first of the story's first `count` marks that gives the spelling this entry.
 spec fn first_teaching(story: Story, count: Int, spelling: Text, entry: Entry) -> Mark? {
   require 0 <= count <= story.marks.size
