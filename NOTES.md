@@ -13,7 +13,8 @@ None.
 6. The glossary has every entry that they have met so far, once, and no other.
 7. If I make a mistake in a mark, I'm told where, and no reader is printed.
 8. A recognized word only gets an entry that I marked on that spelling, in that story or an earlier
-   one. Between two entries, the program never guesses.
+   one. Between two entries, the program never guesses. So once I've marked a whole word in two
+   senses, it never chooses between them.
 9. Recognized words are helped and counted just as marked ones are.
 10. Adding a later story never changes what an earlier reader says.
 11. `--no-repeats` only takes help away. The help that's left has the same wording and place as
@@ -54,7 +55,7 @@ None.
 
 With `--mark-once` or `--unmarked`:
 - The punctuation around a word is `. , ; : ! ? " “ ” « » ( )`. An apostrophe, a single quote or one
-  hyphen is part of the word, so `ama` isn't recognized in `‘ama’`.
+  hyphen is part of an unmarked word, so `‘ama’` is listed with its quotes.
 - A mark on nothing but punctuation teaches nothing, and covers no word.
 - A phrase's punctuation and dashes have to be as they were taught, so `osda sunalei` isn't
   recognized in `osda, sunalei` or `osda—sunalei`. `…` and `...` are different signs, as are `—` and

@@ -26,6 +26,13 @@ A word ends at a space, a dash or an ellipsis. An ellipsis (`…`, or three or m
 two or more hyphens in a row, is treated just as an em dash is. One hyphen, one or two dots, a `/`
 or a `,` between letters leaves one word.
 
+A mark that you write is on *whole words* if all that it leaves out of them is punctuation and
+single quotes (`‘`, `’` or `'`). That goes for `--mark-once` and `--no-repeats`. The program can't
+tell a quote from a glottal stop, so help comes after it, and an unmarked `‘ᎠᎹ’` isn't recognized as
+ᎠᎹ.
+
+    ‘[ᎠᎹ||salt]’    prints as    ‘ᎠᎹ’ [ᎠᎹ = salt]
+
 ## Running it
 `stet build` writes the program to tmp/main. Name the stories in lesson order. If you use a `*`,
 number the files 01, 02 and so on, or else 10 comes before 2.
@@ -156,7 +163,8 @@ Proved, for any stories and settings:
   it recognizes becomes one more mark, so all that's said above of help, readers and the glossary
   holds for it. It's always whole words that none of your marks touches, except a longer phrase
   around them. It gets the form and gloss that you gave that spelling, in that story or an earlier
-  one, and only if you've given the spelling no other entry by then.
+  one, and only if you've given the spelling no other entry by then. A mark counts for that even if
+  it leaves out punctuation or single quotes.
 - **Later stories.** Adding one never changes an earlier reader, though a mistake in it stops the
   run.
 - **The command.** Unless it's given `--unmarked`, it prints the readers and glossary of the files

@@ -78,6 +78,49 @@ pub fn is_whole_words(text: Str, start: Size, end: Size) -> Bool {
   has_letter(text, start, end) and not is_inside_word(text, start) and not is_inside_word(text, end)
 }
 
+// The same for a mark that the teacher wrote, which may also leave out single quotes. Those can't
+// be told from glottal stops, so nothing but a mark may decide that they're no part of the word.
+pub fn is_whole_but_for_quotes(text: Str, start: Size, end: Size) -> Bool {
+  require start <= end <= text.size
+  claim result == are_whole_but_for_quotes(text, start, end)
+
+  has_letter(text, start, end)
+    and (not is_inside_word(text, start) or has_only_quotes_before(text, start))
+    and (not is_inside_word(text, end) or has_only_quotes_after(text, end))
+}
+
+fn has_only_quotes_before(text: Str, at: Size) -> Bool {
+  require at <= text.size
+  claim result == is_spare_before(text, at)
+
+  for previous in reverse 0..at {
+    invariant is_spare_before(text, at) == is_spare_before(text, previous)
+
+    if kind(text, previous) is :word_break { return true }
+    if is_letter_at(text, previous) and not is_single_quote_at(text, previous) { return false }
+  }
+
+  true
+}
+
+fn has_only_quotes_after(text: Str, at: Size) -> Bool {
+  require at <= text.size
+  claim result == is_spare_after(text, at)
+
+  for next in at..text.size {
+    invariant is_spare_after(text, at) == is_spare_after(text, next)
+
+    if kind(text, next) is :word_break { return true }
+    if is_letter_at(text, next) and not is_single_quote_at(text, next) { return false }
+  }
+
+  true
+}
+
+fn is_single_quote_at(text: Str, at: Size) -> Bool {
+  text.bytes.decode_char(at) is some((c, _)) and c is '‘' | '’' | '\''
+}
+
 pub fn has_letter(text: Str, start: Size, end: Size) -> Bool {
   require end <= text.size
   claim result == has_letter_between(text, start, end)
@@ -220,6 +263,28 @@ pub spec fn are_whole_words(text: [u8], start: Int, end: Int) -> Bool {
   has_letter_between(text, start, end)
     and not (has_letter_before(text, start) and has_letter_after(text, start))
     and not (has_letter_before(text, end) and has_letter_after(text, end))
+}
+
+pub spec fn are_whole_but_for_quotes(text: [u8], start: Int, end: Int) -> Bool {
+  has_letter_between(text, start, end)
+    and (is_spare_before(text, start) or not has_letter_after(text, start))
+    and (is_spare_after(text, end) or not has_letter_before(text, end))
+}
+
+// Whether a mark may leave out all that has come since the last break.
+spec fn is_spare_before(text: [u8], at: Int) -> Bool {
+  decreases at
+  claim if not has_letter_before(text, at) { result }
+
+  is_break_at(text, at - 1) or (may_be_left_out(text, at - 1) and is_spare_before(text, at - 1))
+}
+
+// Whether a mark may leave out all that comes before the next break.
+spec fn is_spare_after(text: [u8], at: Int) -> Bool {
+  decreases text.size - at
+  claim if not has_letter_after(text, at) { result }
+
+  is_break_at(text, at) or (may_be_left_out(text, at) and is_spare_after(text, at + 1))
 }
 
 pub spec fn is_break_at(text: [u8], at: Int) -> Bool { kind_at(text, at) == :word_break }

@@ -1,6 +1,6 @@
 // Keeps the spellings that the teacher's marks have taught.
 import unicode
-import ./boundaries { are_whole_words, is_whole_words }
+import ./boundaries { are_whole_but_for_quotes, is_whole_but_for_quotes }
 import ./entries { Entry }
 import ./search { Search }
 import ./spacing { single_spaced }
@@ -38,7 +38,7 @@ pub fn Vocabulary.after(take self, story: Story) -> Vocabulary {
       }
     }
 
-    if not is_whole_words(story.text, mark.start, mark.end) { continue }
+    if not is_whole_but_for_quotes(story.text, mark.start, mark.end) { continue }
 
     edit senses = known.taught.get_or_insert(spelling_at(story.text, mark.start, mark.end), Map())
     if not senses.has(mark.entry) {
@@ -72,7 +72,7 @@ pub spec fn Vocabulary.sense(self, spelling: Text, entry: Entry) -> Mark? {
 }
 
 pub spec fn teaches(story: Story, mark: Mark, spelling: Text) -> Bool {
-  are_whole_words(story.text, mark.start, mark.end)
+  are_whole_but_for_quotes(story.text, mark.start, mark.end)
     and spelling_at(story.text, mark.start, mark.end) == spelling
 }
 

@@ -13,9 +13,16 @@ test "a mark on whole words teaches their spelling, and not its dictionary form"
 }
 
 test "a mark on part of a word teaches nothing" {
-  source = each("[a||x]ma", "m[a||x]", "[a||x]:ma", "m?[a||x]", "[a||x]'", "[a||x]\u{301}")
+  source =
+    each("[a||x]ma", "m[a||x]", "[a||x]:ma", "m?[a||x]", "[a||x]'a", "m’[a||x]", "[a||x]\u{301}")
   expect taught(source, "a").is_empty()
   expect taught("[a b||x]c", "a b").is_empty()
+}
+
+test "a mark may leave out single quotes, as well as punctuation" {
+  source = each("‘[a||x]’", "[a||x]'", "’[a||x]", "“‘([a||x]),’!”", "b…‘[a||x]’--b")
+  expect taught(source, "a") == ["a/x"]
+  expect taught("‘[?||x]’", "?").is_empty()
 }
 
 test "punctuation in a mark is part of its spelling, but is none by itself" {
