@@ -681,6 +681,46 @@ test "a mark in single quotes is on whole words, and its help stays where it was
   })
 }
 
+test "a sign that a phrase stops short of, and its last word takes in, needs a mark"
+    with scenarios {
+  with_tool(() => {
+    write_file("1.txt", "[ama:||salt] [osda ama||good water]\nosda ama:\n")
+    senses = "[osda ama: good water] or [ama:: salt]"
+    expect run_command("--mark-once 1.txt") == CommandResult {
+      exit_code: 1,
+      stderr: "1.txt:2:1: osda ama: needs a mark here, since it could be {senses}\n",
+    }
+  })
+}
+
+test "a mark on that phrase or word mends it, and a phrase may take in a sign" with scenarios {
+  with_tool(() => {
+    write_file(
+      "1.txt",
+      "[ama:||salt] [osda ama||good water]\n[osda ama||good water]: osda [ama:||salt] osda ama.\n[gili||dog] [gado gili?||what dog] gado gili?\n",
+    )
+    expect run_command("--mark-once --times 9 1.txt") == CommandResult {
+      stdout: """
+        Lesson 1
+        ========
+
+        ama: [salt] osda ama [osda ama = good water]
+        osda ama [osda ama = good water]: osda ama: [salt] osda ama [osda ama = good water].
+        gili [dog] gado gili [dog]? [gado gili? = what dog] gado gili [dog]? [gado gili? = what dog]
+
+        Glossary through lesson 1
+        =========================
+
+        ama:: salt (from lesson 1, met 2 times)
+        gado gili?: what dog (from lesson 1, met 2 times)
+        gili: dog (from lesson 1, met 3 times)
+        osda ama: good water (from lesson 1, met 3 times)
+
+        """,
+    }
+  })
+}
+
 // Saves each story under the number of its lesson, from 0, and returns those names.
 fn write_drafts(course: [drafts.Draft]) -> List<Text> {
   for lesson, draft in course { write_file("{lesson}", draft.source) }
