@@ -15,6 +15,7 @@ pub table Symbol | source: Str | text: Str  | same_as: Str | kind: Kind {
   right_quote    | "’"         | "’"        | "’"          | :letter
   apostrophe     | "'"         | "'"        | "'"          | :letter
   colon          | ":"         | ":"        | ":"          | :sign
+  question       | "?"         | "?"        | "?"          | :sign
   quote          | "“"         | "“"        | "“"          | :sign
   left_bracket   | "("         | "("        | "("          | :sign
   right_bracket  | ")"         | ")"        | ")"          | :sign
@@ -228,7 +229,22 @@ fn fits_by_place(drafts: [Draft]) -> List<List<Stretch>> {
     }
   }
 
-  fits.sorted_by(fit => draft.words_in(fit)).group_by(fit => draft.words_in(fit)).values()
+  by_words = fits.sorted_by(fit => draft.words_in(fit)).group_by(fit => draft.words_in(fit))
+  by_words.values().map(same => {
+    readings = same + fits.filter(fit => draft.takes_next_sign(fit, same))
+    if readings.all(fit => fit.gloss == same[0].gloss) { copy same } else { readings }
+  })
+}
+
+// Whether `word` is a phrase's last word, with a : or ? that the phrase stops just short of.
+// `phrase` is all that fits the phrase's words.
+fn Draft.takes_next_sign(self, word: Stretch, phrase: [Stretch]) -> Bool {
+  end = phrase.map(fit => fit.end).sorted()[phrase.size - 1]
+  words = @words_in(phrase[0])
+  words.size > 1
+    and @words_in(word) == words[words.size - 1..]
+    and word.end > end
+    and @cells[end].symbol is :colon | :question
 }
 
 // Returns the last draft's marks, and one for each place that just one entry fits, in order of

@@ -1,4 +1,4 @@
-import ./drafts { Strokes }
+import ./drafts { Stroke, Strokes, Symbol }
 import ./stories
 
 // Lists the last story's marks as "words=gloss", or else each ambiguity.
@@ -61,7 +61,7 @@ test "every place that two entries fit is reported, in order" {
   expect marks_in(["[ama||x] [ama:||y] [(ama|ama|x]\nama (ama:"]) == ["0:2:5 (ama:=x|y"]
 }
 
-test "what's recognized or reported matches the model" (strokes: Strokes) {
+fn expect_as_modeled(strokes: [Stroke]) {
   course = drafts.typed(strokes)
   expected = drafts.expected(course, is_marked_once: true)
   marked = mark_all(course.map(draft => stories.parse(draft.source))) catch Ambiguous(found) {
@@ -76,4 +76,27 @@ test "what's recognized or reported matches the model" (strokes: Strokes) {
   expect expected.ambiguities.is_empty()
   expect expected.marks
     == marked.map(story => story.marks.map(mark => "{mark.start}..{mark.end} {mark.gloss}"))
+}
+
+test "what's recognized or reported matches the model" (strokes: Strokes) {
+  expect_as_modeled(strokes)
+}
+
+// Teaches the words with nothing or some signs after them, in one sense or two.
+fn taught_with_any_ending(words: [Symbol]) -> List<Stroke> {
+  endings: List<List<Symbol>> = [[], [:colon], [:question], [:colon, :question], [:dot]]
+  typed = (words + endings[each(0..endings.size)]).map(symbol => Stroke.symbol(symbol))
+  senses: List<List<Bool>> = [[false], [true], [false, true]]
+  senses[each(0..senses.size)].flat_map(is_new_sense => {
+    [Stroke.open] + typed + [Stroke.close(is_new_sense), Stroke.symbol(:space)]
+  })
+}
+
+// Random stories seldom teach both a phrase and its last word with a sign, so this tries each way.
+test "it matches the model whatever signs end a phrase and its last word" {
+  taught = taught_with_any_ending([:syllable, :space, :a]) + taught_with_any_ending([:a])
+  ending: List<Stroke> = [:symbol(each(:colon, :question, :dot)), :symbol(each(:question, :space))]
+  expect_as_modeled(
+    taught + [Stroke.next_lesson, Stroke.word(:syllable), Stroke.symbol(:a)] + ending
+  )
 }
