@@ -1,7 +1,9 @@
 # Notes
 
 ## Open questions
-None.
+- **Should two phrases that disagree about a `:` or `?` be reported too?** The ticket only names a
+  phrase and its last word. So if `gado osda ama` and `osda ama:` are taught, an unmarked
+  `gado osda ama:` gets both, and so does `osda ama: gili` if `osda ama` and `ama: gili` are.
 
 ## Rules that must always hold
 1. My story is printed exactly as I spelled it, and help never cuts a word in two.
@@ -71,6 +73,8 @@ With `--mark-once` or `--unmarked`:
   mistake.
 - Places that two entries fit are reported by where their words start, and then shortest first. The
   column and the words take in any punctuation that's in a spelling that fits.
+- A phrase that stops short of its last word's `:` or `?` is reported even if that word is too, as
+  when `ama`, `ama:` and `osda ama` are all taught. Marking the word mends both.
 - In the `--unmarked` list alone, a round bracket right beside a word is part of it if its partner is
   inside the word. Brackets pair up from the inside out, so `(ts(a(i)))` is listed as `ts(a(i))`.
   Other punctuation in between keeps the bracket out, so `tsalag(i:)` is listed as `tsalag(i`. A mark

@@ -106,7 +106,10 @@ the start of that story on. Each place that you haven't is reported as a mistake
 
     02.txt:2:13: ᎠᎹ needs a mark here, since it could be [ᎠᎹ: water] or [ᎠᎹ: salt]
 
-So is an unmarked `ama:`, if `ama` and `ama:` have different entries.
+So is an unmarked `ama:`, if `ama` and `ama:` have different entries. So is a phrase that would stop
+just short of a `:` or `?`, if its last word would be recognized with that sign as another entry:
+`osda ama:`, after `[osda ama||good water]` and `[ama:||salt]`. Mark either the phrase or the word.
+The reverse is no mistake, so `ama` is recognized inside a taught `gado ama?`.
 
 ## Not repeating help
 With `--no-repeats`, a word or phrase has no help if the latest help for its spelling in that
@@ -187,8 +190,8 @@ Only tested:
   other spellings all rely on.
 - That `--mark-once` finds every taught word and phrase, counts each once, and finds no phrase
   across a blank line. The proofs about help and counts cover only what it has found.
-- That `--mark-once` asks for a mark wherever two entries fit, as with `ama` and `ama:`, and nowhere
-  else.
+- That `--mark-once` asks for a mark wherever two entries fit, as with `ama` and `ama:` or with
+  `osda ama` and `ama:`, and nowhere else.
 - The order of the glossary's lines, and with `--mark-once` the order of help at one place.
 - The list that `--unmarked` prints, and which mistake is reported and where.
 - That `--no-repeats` changes neither that list nor the wording of a mistake.

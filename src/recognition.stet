@@ -114,11 +114,18 @@ fn recognize(story: Story, vocabulary: Vocabulary) -> Findings {
 
   written = Coverage(story)
   var marks = List<Mark>(), clashes = List<List<Mark>>()
-  for spans in vocabulary.search.places(story.text) {
-    fits = marks_that_fit(story, spans, written, vocabulary)
+  for place in vocabulary.search.places(story.text) {
+    var fits = marks_that_fit(story, place.spans, written, vocabulary)
 
     // If both ama and ama: fit, the sign stays with its word.
     widest = fits.max_by(fit => (fit.end, -fit.start)) else continue
+
+    // A sign that a phrase stops short of could also be its last word's, as in osda ama:.
+    if story.text.get(widest.end) is some(':' | '?') {
+      with_sign = place.last_word.filter(word => word.end > widest.end)
+      fits.append(marks_that_fit(story, with_sign, written, vocabulary))
+    }
+
     if fits.all(fit => fit.entry == widest.entry) { marks.push(widest) } else { clashes.push(fits) }
   }
 

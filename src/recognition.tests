@@ -61,6 +61,22 @@ test "every place that two entries fit is reported, in order" {
   expect marks_in(["[ama||x] [ama:||y] [(ama|ama|x]\nama (ama:"]) == ["0:2:5 (ama:=x|y"]
 }
 
+test "a phrase is reported if its last word fits with the next : or ?, as another entry" {
+  sign = each(":", "?")
+  lesson = "[a b||x] [b{sign}||y]"
+  expect marks_in([lesson, "c a\nb{sign}"]) == ["1:1:3 a b{sign}=x|y"]
+  expect marks_in([lesson, "[c a b{sign}||z]"]) == ["1:1:4 a b{sign}=x|y"]
+  expect marks_in([lesson, "[a b||x]{sign} a [b{sign}||y]"]) == ["a b=x", "b{sign}=y"]
+  expect marks_in(["{lesson} [b||z]", "a b{sign}"]) == ["1:1:1 a b{sign}=x|y", "1:1:3 b{sign}=z|y"]
+}
+
+test "it isn't for one entry, for other punctuation, or if the phrase has the sign too" {
+  expect marks_in(["[a b|f|x] [b:|f|x]", "a b:"]) == ["a b=x", "b:=x"]
+  expect marks_in(["[a b||x] [b!||y]", "a b!"]) == ["a b=x", "b!=y"]
+  expect marks_in(["[a b||x] [a b:|a b|x] [b:||y]", "a b:"]) == ["b:=y", "a b:=x"]
+  expect marks_in(["[a b?||x] [b||y]", "a b?"]) == ["b=y", "a b?=x"]
+}
+
 fn expect_as_modeled(strokes: [Stroke]) {
   course = drafts.typed(strokes)
   expected = drafts.expected(course, is_marked_once: true)

@@ -22,9 +22,13 @@ pub fn Search.add(edit self, spelling: Str) {
   @last_nodes.add(node)
 }
 
-// Returns a list for each run of words that has one of the spellings, in order. It has several
-// spans if spellings differ in the punctuation around those words, as ama and ama: do.
-pub fn Search.places(self, text: Str) -> List<List<Span>> {
+// A run of words that has one of the spellings. It has several `spans` if spellings differ in the
+// punctuation around those words, as ama and ama: do. For a phrase, `last_word` has the spans of
+// its last word alone.
+pub data Place { spans: List<Span>, last_word: List<Span> }
+
+// The places are in order of their words.
+pub fn Search.places(self, text: Str) -> List<Place> {
   all = tokens.of(text)
   numbers = all.map(token => @numbers.get(key(text, token)))
   var by_words = Map<(Size, Size), List<Span>>()
@@ -41,7 +45,11 @@ pub fn Search.places(self, text: Str) -> List<List<Span>> {
     }
   }
 
-  by_words.entry_list().sorted_by(place => place.key).map(place => place.value)
+  by_words.entry_list().sorted_by(run => run.key).map(run => {
+    (first, last) = run.key
+    last_word = if first < last { by_words.get((last, last)) else [] } else { [] }
+    Place { spans: run.value, last_word }
+  })
 }
 
 fn key(text: Str, token: Token) -> Text { unicode.name_key(text[token.span.start..token.span.end]) }

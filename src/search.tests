@@ -2,7 +2,7 @@
 fn found(spellings: [Str], text: Str) -> List<Text> {
   var search = Search()
   for spelling in spellings { search.add(spelling) }
-  search.places(text).map(spans => spans.map(span => text[span.start..span.end]).join("/"))
+  search.places(text).map(place => place.spans.map(span => text[span.start..span.end]).join("/"))
 }
 
 test "only whole words are found, whatever their case and however accents were typed" {
