@@ -721,6 +721,29 @@ test "a mark on that phrase or word mends it, and a phrase may take in a sign" w
   })
 }
 
+test "help gives no dictionary form for an accent that was typed the other way" with scenarios {
+  with_tool(() => {
+    write_file(
+      "1.txt",
+      "[áma||salt] a\u{301}ma [a\u{301}ma|áma|salt] [a\u{301}ma|áma|salt]yi A\u{301}ma\n",
+    )
+    expect run_command("--mark-once --times 9 1.txt") == CommandResult {
+      stdout: """
+        Lesson 1
+        ========
+
+        áma [salt] a\u{301}ma [salt] a\u{301}ma [salt] a\u{301}mayi [a\u{301}ma = salt] A\u{301}ma [áma: salt]
+
+        Glossary through lesson 1
+        =========================
+
+        áma: salt (from lesson 1, met 5 times)
+
+        """,
+    }
+  })
+}
+
 // Saves each story under the number of its lesson, from 0, and returns those names.
 fn write_drafts(course: [drafts.Draft]) -> List<Text> {
   for lesson, draft in course { write_file("{lesson}", draft.source) }
