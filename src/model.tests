@@ -2,17 +2,19 @@
 // program's code, and never reads a story: it knows where the words are because it wrote them.
 
 // Each word as it's marked, and the three parts that its mark stands for.
-pub table Word | source: Str            | words: Str   | form: Str    | gloss: Str {
-  latin        | "[ama||water]"         | "ama"        | "ama"        | "water"
-  capital      | "[Ama|ama|water]"      | "Ama"        | "ama"        | "water"
-  accent       | "[\u{e1}ma||water]"    | "\u{e1}ma"   | "\u{e1}ma"   | "water"
-  split_accent | "[a\u{301}ma||water]"  | "a\u{301}ma" | "a\u{301}ma" | "water"
-  salt         | "[ᎠᎹ||salt]"           | "ᎠᎹ"         | "ᎠᎹ"         | "salt"
-  water        | "[ᎠᎹ||water]"          | "ᎠᎹ"         | "ᎠᎹ"         | "water"
-  i_want       | "[ᎠᏆᏚᎵᎭ|ᎤᏚᎵᎭ|wants]"   | "ᎠᏆᏚᎵᎭ"      | "ᎤᏚᎵᎭ"       | "wants"
-  wants        | "[ᎤᏚᎵᎭ||wants]"        | "ᎤᏚᎵᎭ"       | "ᎤᏚᎵᎭ"       | "wants"
-  spaced       | "[gi:li| ᎩᏟ |a\n dog]" | "gi:li"      | "ᎩᏟ"         | "a dog"
-  escapes      | `[\[a\]|b\|c|d\\]`     | "[a]"        | "b|c"        | `d\`
+pub table Word | source: Str                   | words: Str   | form: Str    | gloss: Str {
+  latin        | "[ama||water]"                | "ama"        | "ama"        | "water"
+  capital      | "[Ama|ama|water]"             | "Ama"        | "ama"        | "water"
+  accent       | "[\u{e1}ma||water]"           | "\u{e1}ma"   | "\u{e1}ma"   | "water"
+  split_accent | "[a\u{301}ma||water]"         | "a\u{301}ma" | "a\u{301}ma" | "water"
+  split_form   | "[\u{e1}ma|a\u{301}ma|water]" | "\u{e1}ma"   | "a\u{301}ma" | "water"
+  split_word   | "[a\u{301}ma|\u{e1}ma|water]" | "a\u{301}ma" | "\u{e1}ma"   | "water"
+  salt         | "[ᎠᎹ||salt]"                  | "ᎠᎹ"         | "ᎠᎹ"         | "salt"
+  water        | "[ᎠᎹ||water]"                 | "ᎠᎹ"         | "ᎠᎹ"         | "water"
+  i_want       | "[ᎠᏆᏚᎵᎭ|ᎤᏚᎵᎭ|wants]"          | "ᎠᏆᏚᎵᎭ"      | "ᎤᏚᎵᎭ"       | "wants"
+  wants        | "[ᎤᏚᎵᎭ||wants]"               | "ᎤᏚᎵᎭ"       | "ᎤᏚᎵᎭ"       | "wants"
+  spaced       | "[gi:li| ᎩᏟ |a\n dog]"        | "gi:li"      | "ᎩᏟ"         | "a dog"
+  escapes      | `[\[a\]|b\|c|d\\]`            | "[a]"        | "b|c"        | `d\`
 }
 
 pub table Gap | text: Str {
@@ -137,7 +139,7 @@ fn Course.meet(edit self, words: Str, form: Str, gloss: Str, extent: Extent = :p
   if (earlier.size < @times or not is_recent) and not (@no_repeats and is_repeat) {
     if extent != :part_of_word { @helped_in_paragraph.push(meeting) }
     covered = if extent == :word { "" } else { "{words} = " }
-    headword = if words == form { "" } else { "{form}: " }
+    headword = if joined_accents(words) == joined_accents(form) { "" } else { "{form}: " }
     @write("", " [{covered}{headword}{gloss}]")
   }
 

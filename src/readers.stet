@@ -2,6 +2,7 @@
 import ./boundaries {
   has_letter_before, has_no_break, is_one_word, is_sign_at, is_word_start, skip_signs, word_end,
 }
+import ./entries { look_alike }
 import ./spacing
 import ./stories { Mark, Story }
 
@@ -66,7 +67,7 @@ spec fn is_place_for_help(story: Story, at: Int) -> Bool {
 spec fn wording(mark: Mark, text: [u8]) -> [u8] {
   words = mark.spelling(text)
   covered: [u8] = if is_whole_word(mark, text) { "" } else { words + " = " }
-  form: [u8] = if words == mark.form { "" } else { mark.form.bytes + ": " }
+  form: [u8] = if look_alike(words, mark.form) { "" } else { mark.form.bytes + ": " }
   "[".bytes + covered + form + mark.gloss.bytes + "]"
 }
 
@@ -163,7 +164,7 @@ spec fn is_faithful(help: Help?, mark: Mark, text: [u8], is_due: Bool) -> Bool {
   words = mark.spelling(text)
   is_due
     and given.gloss == mark.gloss
-    and (if words == mark.form { given.form is none } else { given.form == mark.form })
+    and (if look_alike(words, mark.form) { given.form is none } else { given.form == mark.form })
     and if is_whole_word(mark, text) {
       given.words is none
     } else {
