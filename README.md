@@ -13,6 +13,9 @@ A word, and one that's already in its dictionary form:
     [ᎠᏆᏚᎵᎭ|ᎤᏚᎵᎭ|wants]    prints as    ᎠᏆᏚᎵᎭ [ᎤᏚᎵᎭ: wants]
     [ᎠᎹ||water]    prints as    ᎠᎹ [water]
 
+Help leaves out a dictionary form that differs from the words only in how accents were typed. One
+that differs in case is given.
+
 A phrase, which may have marks inside it, and part of a word:
 
     [[ᎣᏍᏓ||good] ᏑᎾᎴᎢ||good morning]    prints as    ᎣᏍᏓ [good] ᏑᎾᎴᎢ [ᎣᏍᏓ ᏑᎾᎴᎢ = good morning]

@@ -20,6 +20,12 @@ pub spec fn Entry.stands_for(self, form: [u8], gloss: [u8]) -> Bool {
 // Whether two texts differ at most in how their accents were typed.
 pub spec fn look_alike(a: [u8], b: [u8]) -> Bool { unicode.nfc_spec(a) == unicode.nfc_spec(b) }
 
+pub fn are_alike(a: Str, b: Str) -> Bool {
+  claim result == look_alike(a, b)
+
+  a == b or unicode.nfc(a) == unicode.nfc(b)
+}
+
 expect Entry("ᎠᎹ", "water") != Entry("ᎠᎹ", "salt")
 expect Entry("ᎠᎹ", "water") != Entry("ama", "water")
 expect Entry("áma", "salt") != Entry("ama", "salt")

@@ -2,7 +2,7 @@
 import ./boundaries {
   has_letter_before, has_no_break, is_one_word, is_sign_at, is_word_start, skip_signs, word_end,
 }
-import ./entries { look_alike }
+import ./entries { are_alike, look_alike }
 import ./spacing
 import ./stories { Mark, Story }
 
@@ -172,8 +172,8 @@ spec fn is_faithful(help: Help?, mark: Mark, text: [u8], is_due: Bool) -> Bool {
     }
 }
 
-// `words` is given unless the help is for just the word before it, and `form` unless it's the same
-// as the marked words.
+// `words` is given unless the help is for just the word before it, and `form` unless it looks the
+// same as the marked words.
 data Help { words: Text?, form: Text?, gloss: Text }
 
 Help is Shown {
@@ -196,7 +196,7 @@ fn help_for(mark: Mark, text: Str, at: Size) -> Help {
     at == mark.end and is_word_start(text, mark.start) and is_one_word(text, mark.start, mark.end)
   Help {
     words: if is_alone { none } else { words },
-    form: if words == mark.form { none } else { mark.form },
+    form: if are_alike(words, mark.form) { none } else { mark.form },
     gloss: mark.gloss,
   }
 }
