@@ -62,6 +62,23 @@ awk 'BEGIN {
 expect_count 1 'brackets:1:1: (('
 expect_count 200001 ')'  # The last is in "(1 time)".
 
+# 100,000 quoted marks that change sense each time, with no space between them.
+awk 'BEGIN { for (n = 0; n < 50000; n++) printf "‘[ᎠᎹ||water]’...‘[ᎠᎹ||salt]’--" }' > quoted
+"$PROGRAM" --mark-once --no-repeats --times 50000 quoted > out
+expect_count 50000 '’ [ᎠᎹ = water]...'
+expect_count 50000 '’ [ᎠᎹ = salt]--'
+
+# Rows of a million dots and a million hyphens.
+awk 'BEGIN {
+  printf "[a||one]"
+  for (n = 0; n < 1000000; n++) printf "."
+  printf "a"
+  for (n = 0; n < 1000000; n++) printf "-"
+  printf "a"
+}' > rows
+"$PROGRAM" --mark-once rows > out
+expect_count 3 'a [one]'
+
 # The first of 200 lessons teaches 5,000 words, and 5,000 phrases that all start with one word. Each
 # of the others has 1,000 unmarked words: 250 of those phrases, and 250 words that nothing teaches.
 awk 'BEGIN {
@@ -101,3 +118,10 @@ code=0
 "$PROGRAM" --mark-once senses $same 2> out || code=$?
 [ "$code" -eq 1 ]
 expect_count 200000 '[a: one] or [a: two]'
+
+# And 100,000 phrases that stop short of their last word's colon.
+awk 'BEGIN { printf "[a b||one] [b:||two]"; for (n = 0; n < 100000; n++) printf " a b:" }' > colons
+code=0
+"$PROGRAM" --mark-once colons 2> out || code=$?
+[ "$code" -eq 1 ]
+expect_count 100000 '[a b: one] or [b:: two]'
