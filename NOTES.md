@@ -47,7 +47,7 @@
 - A word that's hyphenated across two lines is two words.
 - An invisible character, such as a soft hyphen or a zero-width space, counts like a letter.
 - A title is just the story's first line, and may have marks.
-- An empty file is a lesson, and so is a story that's named a second time.
+- A story that's named a second time is another lesson.
 - Each story's first mistake is reported, except that a `[` with no `|` or `]` of its own is only
   found once the rest of the story is right. A mistake after the lesson that `--lesson` names stops
   the run too.

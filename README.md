@@ -140,6 +140,16 @@ with no letter or syllable, such as numbers, aren't listed.
 A last `:` or `?` is punctuation here. A round bracket right beside a word is part of it if its
 partner is inside the word, so `tsalag(i)` and `(a)ma` are listed whole, and `(ama)` as `ama`.
 
+## Limits
+- A line ends with LF or CR LF. A story saved with "CR only" line endings counts as one line, and so
+  as one paragraph.
+- In the glossary, a phrase sorts as if its spaces came before any letter, so `— wado` heads it.
+- `--mark-once` glosses an English word that matches a taught spelling. After `[a||he]`, the title
+  `a story` prints as `a [he] story`.
+- A mark inside a taught phrase stops that phrase being recognized there, even if you were asked for
+  that mark. To keep the phrase, mark it too.
+- An empty file is a lesson, so keep handouts out of the stories' folder.
+
 ## What's proved, and what's tested
 Proved, for any stories and settings:
 - **Reading.** A story's text is its file without the markup or a byte-order mark, byte for byte.
@@ -183,8 +193,6 @@ Where the proofs stop:
   that a mark stops short of counts as punctuation, even if it was meant as a sign for length or the
   glottal stop. **`--mark-once` can stop short of one by itself:** if you've only taught `ama`, an
   unmarked `ama:` prints as `ama [water]:`.
-- A line ends with LF or CR LF. A story saved with "CR only" line endings counts as one line, and so
-  as one paragraph.
 - They take Stet's libraries as given for reading files and the command line, and for what Unicode
   says of spaces and accents.
 
