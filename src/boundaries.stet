@@ -14,6 +14,8 @@ pub fn word_end(text: Str, at: Size) -> Size {
   for next in at..text.size {
     invariant at <= end <= next and first_end_from(text, at) == first_end_from(text, end)
     invariant end == next or kind_at(text, end) is :punctuation
+
+    // What has come since `end` only belongs to the word if another letter follows.
     invariant every between in end..next { kind_at(text, between) is :punctuation | :continuation }
 
     proof skips_punctuation(text, end, next)
@@ -168,7 +170,7 @@ pub fn is_letter_at(text: Str, at: Size) -> Bool {
 }
 
 // What starts at a byte. A `continuation` is the middle of a character. A long row of dots or
-// hyphens stands for one character, an ellipsis or a dash, so nothing can start or end inside it.
+// hyphens stands for one character, an ellipsis or a dash, so no help or token can split it.
 type Kind = letter | punctuation | word_break | continuation
 
 fn kind(text: Str, at: Size) -> Kind {

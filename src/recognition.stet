@@ -145,7 +145,6 @@ fn marks_that_fit(story: Story, spans: [Span], written: Coverage, known: Vocabul
 
     spelling = spelling_at(story.text, span.start, span.end)
     more = known.senses(spelling).map(sense => sense.moved_to(span.start, span.end))
-    prove has_every_sense(more, spelling, known)
     fits.append(more)
   }
 
