@@ -109,6 +109,22 @@ pub proof fn only_repeats_are_left_out(lessons: [Story], pace: Pace, lesson: Siz
   the_first_is_left(lessons[lesson], due, left, at)
 }
 
+// Nor does it keep help that repeats the latest that's printed for the spelling in the paragraph.
+pub proof fn every_repeat_is_left_out(lessons: [Story], pace: Pace, lesson: Size, at: Size) {
+  require lesson < lessons.size and at < lessons[lesson].marks.size
+
+  spec story = lessons[lesson]
+  spec due = fading.due_in(lessons, lesson, pace)
+  spec left = left_in(lessons, lesson, pace)
+  claim if is_repeat(story, left, at) { not left[at] }
+
+  prove every sooner in 0..at {
+    if is_repeat(story, due, sooner) { is_repeat(story, left, sooner) }
+  } by {
+    the_first_is_left(story, due, left, sooner)
+  }
+}
+
 proof fn the_first_is_left(story: Story, due: [Bool], left: [Bool], at: Int) {
   require 0 <= at < story.marks.size and left.size == story.marks.size
   require every each in 0..left.size { left[each] == is_left(story, due, each) }
