@@ -86,8 +86,9 @@ The examples are there to show the marks, and no speaker has checked them.
 
 To make a handout: `tmp/main --lesson 2 examples/*.txt > handout.txt`.
 
-A mistake in a mark is reported with its file, line and column, and no reader is printed. The exit
-code is then 1. It's 2 for a wrong option or a file that can't be read, and 3 if output was lost.
+A mistake in a mark is reported with its file, line and column, and no reader is printed, even if the
+mistake comes after the lesson that `--lesson` names. The exit code is then 1. It's 2 for a wrong
+option or a file that can't be read, and 3 if output was lost.
 
 ## Marking a word once
 With `--mark-once`, a mark on whole words teaches their spelling, for all of that story and every
@@ -148,6 +149,9 @@ partner is inside the word, so `tsalag(i)` and `(a)ma` are listed whole, and `(a
   `a story` prints as `a [he] story`.
 - A mark inside a taught phrase stops that phrase being recognized there, even if you were asked for
   that mark. To keep the phrase, mark it too.
+- Two phrases that disagree about a `:` or `?` both count, as any two that overlap do. If
+  `gado osda ama` and `osda ama:` are taught, an unmarked `gado osda ama:` gets both, and you aren't
+  asked for a mark.
 - An empty file is a lesson, so keep handouts out of the stories' folder.
 
 ## What's proved, and what's tested
