@@ -68,6 +68,62 @@ test "help is given three times, and again after three lessons' absence" with sc
   })
 }
 
+test "an empty story is a lesson, and help comes back just once after an absence" with scenarios {
+  with_tool(() => {
+    write_file("a.txt", "[ᎠᎹ||water], [ᎠᎹ||water].\n")
+    write_file("e.txt", "")
+    expect run_command("a.txt a.txt e.txt e.txt a.txt e.txt e.txt e.txt a.txt") == CommandResult {
+      stdout: """
+        Lesson 1
+        ========
+
+        ᎠᎹ [water], ᎠᎹ [water].
+
+        Lesson 2
+        ========
+
+        ᎠᎹ [water], ᎠᎹ.
+
+        Lesson 3
+        ========
+
+
+        Lesson 4
+        ========
+
+
+        Lesson 5
+        ========
+
+        ᎠᎹ, ᎠᎹ.
+
+        Lesson 6
+        ========
+
+
+        Lesson 7
+        ========
+
+
+        Lesson 8
+        ========
+
+
+        Lesson 9
+        ========
+
+        ᎠᎹ [water], ᎠᎹ.
+
+        Glossary through lesson 9
+        =========================
+
+        ᎠᎹ: water (from lesson 1, met 8 times)
+
+        """,
+    }
+  })
+}
+
 test "one lesson remembers those before it, and shows nothing of those after" with scenarios {
   with_tool(() => {
     expect run_command("--times 1 --lesson 2 water water salt") == CommandResult {
@@ -88,6 +144,92 @@ test "one lesson remembers those before it, and shows nothing of those after" wi
     }
 
     expect run_command("--lesson 1 water") == run_command("water")
+  })
+}
+
+test "a story keeps its spacing and line endings, but not its escapes or byte-order mark"
+    with scenarios {
+  with_tool(() => {
+    write_file(
+      "1.txt",
+      "\u{feff}\\[1\\] a\\|b \\\\\r\n[ osda\r\n  sunalei | | good\r\n morning ]! [gili||dog \\[pet\\]]",
+    )
+    expect run_command("1.txt") == CommandResult {
+      stdout: """
+        Lesson 1
+        ========
+
+        [1] a|b \\\r
+         osda\r
+          sunalei [osda sunalei = good morning] ! gili [dog [pet]]
+
+        Glossary through lesson 1
+        =========================
+
+        gili: dog [pet] (from lesson 1, met 1 time)
+        osda sunalei: good morning (from lesson 1, met 1 time)
+
+        """,
+    }
+  })
+}
+
+test "help goes after a last :, ? or ), unless a mark stops short of it" with scenarios {
+  with_tool(() => {
+    write_file(
+      "1.txt",
+      "[a||he]ma: [ama||water]: ([ama||water]?) [tsalag||Cherokee](i), [ga||he]'du. [a||he][ma||it].\n",
+    )
+    expect run_command("--times 9 1.txt") == CommandResult {
+      stdout: """
+        Lesson 1
+        ========
+
+        ama: [a = he] ama [water]: (ama [water]?) tsalag(i) [tsalag = Cherokee], ga'du [ga = he]. ama [a = he] [ma = it].
+
+        Glossary through lesson 1
+        =========================
+
+        a: he (from lesson 1, met 2 times)
+        ama: water (from lesson 1, met 2 times)
+        ga: he (from lesson 1, met 1 time)
+        ma: it (from lesson 1, met 1 time)
+        tsalag: Cherokee (from lesson 1, met 1 time)
+
+        """,
+    }
+  })
+}
+
+test "the glossary has Latin words in order, and then the syllabary" with scenarios {
+  with_tool(() => {
+    write_file(
+      "1.txt",
+      "[Ꮎ||that] [Ᏽ||mv] [ᎠᎹ||water] [wado||thanks] [ana||x] [aɂma||y] [Ada|ada|wood] [agwaduli|uduli|wants] [— wado||thanks]\n",
+    )
+    expect run_command("1.txt") == CommandResult {
+      stdout: """
+        Lesson 1
+        ========
+
+        Ꮎ [that] Ᏽ [mv] ᎠᎹ [water] wado [thanks] ana [x] aɂma [y] Ada [ada: wood] agwaduli [uduli: wants] — wado [— wado = thanks]
+
+        Glossary through lesson 1
+        =========================
+
+        — wado: thanks (from lesson 1, met 1 time)
+        ada: wood (from lesson 1, met 1 time)
+        agwaduli → uduli: wants
+        aɂma: y (from lesson 1, met 1 time)
+        ana: x (from lesson 1, met 1 time)
+        uduli: wants (from lesson 1, met 1 time)
+        wado: thanks (from lesson 1, met 1 time)
+        ᎠᎹ: water (from lesson 1, met 1 time)
+        Ᏽ: mv (from lesson 1, met 1 time)
+        Ꮎ: that (from lesson 1, met 1 time)
+
+        """,
+    }
   })
 }
 
@@ -128,6 +270,13 @@ test "a mistake after the chosen lesson stops the run too" with scenarios {
   with_tool(() => {
     expect run_command("--lesson 1 water unglossed")
       == CommandResult { exit_code: 1, stderr: "unglossed:1:1: this mark has no gloss\n" }
+
+    write_file("1.txt", "[ᎠᎹ||water].\n")
+    write_file("2.txt", "ᎣᏏᏲ.\n[ᎠᎹ||water] [ᎩᏟ|dog].\n")
+    expect run_command("--lesson 1 1.txt 2.txt") == CommandResult {
+      exit_code: 1,
+      stderr: "2.txt:2:13: this mark needs three parts, as in [words|dictionary form|gloss]\n",
+    }
   })
 }
 
@@ -146,7 +295,7 @@ test "a story that can't be read is reported, and nothing is printed" with scena
 
 test "a lesson that isn't there is refused" with scenarios {
   with_tool(() => {
-    expect run_command("--lesson 3 water salt") == CommandResult {
+    expect run_command(each("--lesson 2 water", "--lesson 3 water salt")) == CommandResult {
       exit_code: 2,
       stderr: "readers: --lesson is past the last story (see --help)\n",
     }

@@ -178,6 +178,32 @@ test "a mark in single quotes is on whole words, and its help stays where it was
   })
 }
 
+test "an English word is glossed, but not a phrase with a mark in it, or wado. in wado..."
+    with scenarios {
+  with_tool(() => {
+    write_file("1.txt", "[a||he] [osda ama||good water] [wado.||thanks]\n")
+    write_file("2.txt", "a story\nosda [ama||water], wado... wado.\n")
+    expect run_command("--mark-once --lesson 2 1.txt 2.txt") == CommandResult {
+      stdout: """
+        Lesson 2
+        ========
+
+        a [he] story
+        osda ama [water], wado... wado. [thanks]
+
+        Glossary through lesson 2
+        =========================
+
+        a: he (from lesson 1, met 2 times)
+        ama: water (from lesson 2, met 1 time)
+        osda ama: good water (from lesson 1, met 1 time)
+        wado.: thanks (from lesson 1, met 2 times)
+
+        """,
+    }
+  })
+}
+
 test "a later sense doesn't reach back to earlier lessons" with scenarios {
   with_tool(() => {
     write_file("1.txt", "[ᎠᎹ||water].\n")
@@ -307,6 +333,28 @@ test "a mark on that phrase or word mends it, and a phrase may take in a sign" w
         gado gili?: what dog (from lesson 1, met 2 times)
         gili: dog (from lesson 1, met 3 times)
         osda ama: good water (from lesson 1, met 3 times)
+
+        """,
+    }
+  })
+}
+
+test "two phrases that disagree about a : both count" with scenarios {
+  with_tool(() => {
+    write_file("1.txt", "[gado osda ama||what good water] [osda ama:||good salt]\n")
+    write_file("2.txt", "gado osda ama:\n")
+    expect run_command("--mark-once --lesson 2 1.txt 2.txt") == CommandResult {
+      stdout: """
+        Lesson 2
+        ========
+
+        gado osda ama [gado osda ama = what good water]: [osda ama: = good salt]
+
+        Glossary through lesson 2
+        =========================
+
+        gado osda ama: what good water (from lesson 1, met 2 times)
+        osda ama:: good salt (from lesson 1, met 2 times)
 
         """,
     }
