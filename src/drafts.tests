@@ -236,10 +236,12 @@ fn fits_by_place(drafts: [Draft]) -> List<List<Stretch>> {
   })
 }
 
+fn last_end(fits: [Stretch]) -> Int { fits.map(fit => fit.end).max() else panic("nothing fits") }
+
 // Whether `word` is a phrase's last word, with a : or ? that the phrase stops just short of.
 // `phrase` is all that fits the phrase's words.
 fn Draft.takes_next_sign(self, word: Stretch, phrase: [Stretch]) -> Bool {
-  end = phrase.map(fit => fit.end).sorted()[phrase.size - 1]
+  end = last_end(phrase)
   words = @words_in(phrase[0])
   words.size > 1
     and @words_in(word) == words[words.size - 1..]
@@ -250,14 +252,13 @@ fn Draft.takes_next_sign(self, word: Stretch, phrase: [Stretch]) -> Bool {
 // Returns the last draft's marks, and one for each place that just one entry fits, in order of
 // help.
 fn marks_of(drafts: [Draft], is_marked_once: Bool) -> List<Stretch> {
-  var marks = copy drafts[drafts.size - 1].marks
+  var found = copy drafts[drafts.size - 1].marks
   places = if is_marked_once { fits_by_place(drafts) } else { [] }
   for fits in places.filter(fits => fits.all(fit => fit.gloss == fits[0].gloss)) {
-    end = fits.map(fit => fit.end).sorted()[fits.size - 1]
-    marks.push(fits.filter(fit => fit.end == end)[0])
+    found.push(fits.filter(fit => fit.end == last_end(fits))[0])
   }
 
-  marks.sorted_by(mark => (mark.end, mark.end - mark.start))
+  found.sorted_by(mark => (mark.end, mark.end - mark.start))
 }
 
 // Says which marks have help with --no-repeats. They all have one form, so a gloss is an entry.
@@ -287,34 +288,43 @@ pub fn helped(drafts: [Draft], is_marked_once: Bool, times: Int, absence: Int) -
   help
 }
 
-// Marks are "start..end gloss", in bytes. Ambiguities are "lesson:line:column words glosses".
-// `unmarked` is the listing for files that are named by their lessons.
-pub data Expected { marks: List<List<Text>>, ambiguities: List<Text>, unmarked: Text }
+// Returns each lesson's marks with --mark-once, as "start..end gloss" in bytes.
+pub fn marks(drafts: [Draft]) -> List<List<Text>> {
+  List.filled_by(drafts.size, lesson => {
+    draft = drafts[lesson]
+    marks_of(drafts[..lesson + 1], is_marked_once: true).map(mark => {
+      "{draft.text(0, mark.start).size}..{draft.text(0, mark.end).size} {mark.gloss}"
+    })
+  })
+}
 
-pub fn expected(drafts: [Draft], is_marked_once: Bool) -> Expected {
-  var all_marks = List<List<Text>>(), ambiguities = List<Text>(), bare = List<(Text, Text)>()
+// Returns what --mark-once asks for a mark on, as "lesson:line:column words glosses".
+pub fn ambiguities(drafts: [Draft]) -> List<Text> {
+  var found = List<Text>()
   for lesson, draft in drafts {
-    marks = marks_of(drafts[..lesson + 1], is_marked_once)
-    places = if is_marked_once { fits_by_place(drafts[..lesson + 1]) } else { [] }
-    for fits in places {
-      end = fits.map(fit => fit.end).sorted()[fits.size - 1]
+    for fits in fits_by_place(drafts[..lesson + 1]) {
       glosses = Set.of(fits.map(fit => fit.gloss)).keys()
       if glosses.size > 1 {
-        words = draft.text(fits[0].start, end).words().list().join(" ")
-        ambiguities.push("{lesson}:{draft.place(fits[0].start)} {words} {glosses}")
+        words = draft.text(fits[0].start, last_end(fits)).words().list().join(" ")
+        found.push("{lesson}:{draft.place(fits[0].start)} {words} {glosses}")
       }
     }
+  }
 
-    all_marks.push(marks.map(mark => {
-      "{draft.text(0, mark.start).size}..{draft.text(0, mark.end).size} {mark.gloss}"
-    }))
+  found
+}
 
+// Returns what --unmarked prints, for files that are named by their lessons.
+pub fn listing(drafts: [Draft], is_marked_once: Bool) -> Text {
+  var bare = List<(Text, Text)>()
+  for lesson, draft in drafts {
+    marked = marks_of(drafts[..lesson + 1], is_marked_once)
     for (from, to) in draft.words().map(word => draft.as_listed(word)) {
       has_letter = draft.cells[from..to].any(cell => {
         cell.symbol is :a | :capital | :syllable | :accent | :split_accent
       })
 
-      if has_letter and not marks.any(mark => overlaps(mark, from, to)) {
+      if has_letter and not marked.any(mark => overlaps(mark, from, to)) {
         bare.push(
           (draft.spelling(from, to), "{lesson}:{draft.place(from)}: {draft.text(from, to)}")
         )
@@ -326,5 +336,5 @@ pub fn expected(drafts: [Draft], is_marked_once: Bool) -> Expected {
     "{same[0].1} ({same.size} {if same.size == 1 { "time" } else { "times" }})\n"
   })
 
-  Expected { marks: all_marks, ambiguities, unmarked: lines.join("") }
+  lines.join("")
 }

@@ -241,7 +241,7 @@ test "adding later stories leaves the first lessons as they were" (first: Stroke
     with scenarios {
   earlier = drafts.typed(first)
   course = earlier + drafts.typed(later)
-  if not drafts.expected(course, is_marked_once: true).ambiguities.is_empty() { return }
+  if not drafts.ambiguities(course).is_empty() { return }
 
   with_tool(() => {
     names = write_drafts(course)

@@ -84,15 +84,15 @@ test "--unmarked lists the word after an ellipsis or a row of hyphens" with scen
 test "--unmarked lists what the model does" (strokes: Strokes, is_marked_once: Bool)
     with scenarios {
   course = drafts.typed(strokes)
-  expected = drafts.expected(course, is_marked_once)
+  ambiguities = if is_marked_once { drafts.ambiguities(course) } else { [] }
   with_tool(() => {
     option = if is_marked_once { "--mark-once " } else { "" }
     result = run_command("--unmarked {option}{write_drafts(course).join(" ")}")
-    if expected.ambiguities.is_empty() {
-      expect result == CommandResult { stdout: expected.unmarked }
+    if ambiguities.is_empty() {
+      expect result == CommandResult { stdout: drafts.listing(course, is_marked_once) }
     } else {
       expect result.exit_code == 1 and result.stdout == ""
-      expect result.stderr.count("\n") == expected.ambiguities.size
+      expect result.stderr.count("\n") == ambiguities.size
     }
   })
 }

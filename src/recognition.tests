@@ -79,9 +79,9 @@ test "it isn't for one entry, for other punctuation, or if the phrase has the si
 
 fn expect_as_modeled(strokes: [Stroke]) {
   course = drafts.typed(strokes)
-  expected = drafts.expected(course, is_marked_once: true)
+  expected = drafts.ambiguities(course)
   marked = mark_all(course.map(draft => stories.parse(draft.source))) catch Ambiguous(found) {
-    expect expected.ambiguities == found.places.map(place => {
+    expect expected == found.places.map(place => {
       glosses = place.senses.map(sense => sense.gloss)
       "{place.lesson}:{place.position.line}:{place.position.column} {place.words} {glosses}"
     })
@@ -89,8 +89,8 @@ fn expect_as_modeled(strokes: [Stroke]) {
     return
   }
 
-  expect expected.ambiguities.is_empty()
-  expect expected.marks
+  expect expected.is_empty()
+  expect drafts.marks(course)
     == marked.map(story => story.marks.map(mark => "{mark.start}..{mark.end} {mark.gloss}"))
 }
 

@@ -69,7 +69,7 @@ test "the help that's left matches the model's" (strokes: Strokes, absence: Few)
   pace = Pace { times: each(1, 3, 99), absence }
   expect plan(written, pace) == drafts.helped(course, false, pace.times, absence)
 
-  if drafts.expected(course, is_marked_once: true).ambiguities.is_empty() {
+  if drafts.ambiguities(course).is_empty() {
     marked = recognition.mark_all(written)
     expect plan(marked, pace) == drafts.helped(course, true, pace.times, absence)
   }
