@@ -1,4 +1,4 @@
-import ./model { Course, Few, Step, escaped }
+import ./booklet_model { Course, Few, Step, escaped }
 import ./stories
 
 test "a booklet matches the model's" (

@@ -2,8 +2,8 @@
 // --unmarked are in a file for each, such as main_unmarked.tests.
 import sim
 import server/scenarios { CommandResult, run_command, start_command, write_file }
+import ./booklet_model { Course, Few, Step }
 import ./drafts
-import ./model { Course, Few, Step }
 
 // Runs a test's commands on a machine that has a few stories.
 pub fn with_tool(scene: fn()) {

@@ -2,6 +2,7 @@
 import server/scenarios { CommandResult, run_command, write_file }
 import ./drafts { Strokes }
 import ./main { with_tool, write_drafts }
+import ./recognition_model
 
 test "recognized words are helped, fade and come back like marked ones" with scenarios {
   with_tool(() => {
@@ -241,7 +242,7 @@ test "adding later stories leaves the first lessons as they were" (first: Stroke
     with scenarios {
   earlier = drafts.typed(first)
   course = earlier + drafts.typed(later)
-  if not drafts.ambiguities(course).is_empty() { return }
+  if not recognition_model.ambiguities(course).is_empty() { return }
 
   with_tool(() => {
     names = write_drafts(course)

@@ -2,6 +2,8 @@
 import server/scenarios { CommandResult, run_command, write_file }
 import ./drafts { Strokes }
 import ./main { with_tool, write_drafts }
+import ./recognition_model
+import ./unmarked_model
 
 fn write_stories_with_gaps() {
   write_file("1.txt", "1. ᎩᏟ [ᎠᎹ||water] ᎤᏚᎵᎭ.\n[ᎣᏍᏓ ᏑᎾᎴᎢ||good morning]! Wado.\n")
@@ -84,12 +86,12 @@ test "--unmarked lists the word after an ellipsis or a row of hyphens" with scen
 test "--unmarked lists what the model does" (strokes: Strokes, is_marked_once: Bool)
     with scenarios {
   course = drafts.typed(strokes)
-  ambiguities = if is_marked_once { drafts.ambiguities(course) } else { [] }
+  ambiguities = if is_marked_once { recognition_model.ambiguities(course) } else { [] }
   with_tool(() => {
     option = if is_marked_once { "--mark-once " } else { "" }
     result = run_command("--unmarked {option}{write_drafts(course).join(" ")}")
     if ambiguities.is_empty() {
-      expect result == CommandResult { stdout: drafts.listing(course, is_marked_once) }
+      expect result == CommandResult { stdout: unmarked_model.listing(course, is_marked_once) }
     } else {
       expect result.exit_code == 1 and result.stdout == ""
       expect result.stderr.count("\n") == ambiguities.size

@@ -1,4 +1,4 @@
-import ./model { escaped }
+import ./booklet_model { escaped }
 import ./stories
 
 fn with_all_help(source: Str) -> Text {

@@ -1,4 +1,5 @@
 import ./drafts { Stroke, Strokes, Symbol }
+import ./recognition_model
 import ./stories
 
 // Lists the last story's marks as "words=gloss", or else each ambiguity.
@@ -79,7 +80,7 @@ test "it isn't for one entry, for other punctuation, or if the phrase has the si
 
 fn expect_as_modeled(strokes: [Stroke]) {
   course = drafts.typed(strokes)
-  expected = drafts.ambiguities(course)
+  expected = recognition_model.ambiguities(course)
   marked = mark_all(course.map(draft => stories.parse(draft.source))) catch Ambiguous(found) {
     expect expected == found.places.map(place => {
       glosses = place.senses.map(sense => sense.gloss)
@@ -90,7 +91,7 @@ fn expect_as_modeled(strokes: [Stroke]) {
   }
 
   expect expected.is_empty()
-  expect drafts.marks(course)
+  expect recognition_model.marks(course)
     == marked.map(story => story.marks.map(mark => "{mark.start}..{mark.end} {mark.gloss}"))
 }
 

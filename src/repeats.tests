@@ -1,8 +1,10 @@
+import ./booklet_model { Few }
 import ./drafts { Stroke, Strokes }
 import ./fading { Count }
-import ./model { Few }
 import ./readers
 import ./recognition
+import ./recognition_model
+import ./repeats_model
 import ./stories
 
 // Returns the last story's reader.
@@ -67,11 +69,11 @@ test "the help that's left matches the model's" (strokes: Strokes, absence: Few)
   course = drafts.typed(strokes)
   written = course.map(draft => stories.parse(draft.source))
   pace = Pace { times: each(1, 3, 99), absence }
-  expect plan(written, pace) == drafts.helped(course, false, pace.times, absence)
+  expect plan(written, pace) == repeats_model.helped(course, false, pace.times, absence)
 
-  if drafts.ambiguities(course).is_empty() {
+  if recognition_model.ambiguities(course).is_empty() {
     marked = recognition.mark_all(written)
-    expect plan(marked, pace) == drafts.helped(course, true, pace.times, absence)
+    expect plan(marked, pace) == repeats_model.helped(course, true, pace.times, absence)
   }
 }
 
@@ -86,5 +88,5 @@ test "the help that's left matches the model's, in whatever order senses come" {
   for _ in 0..5 { strokes.extend(pieces[each(0..5)]) }
   course = drafts.typed(strokes)
   written = course.map(draft => stories.parse(draft.source))
-  expect plan(written, Pace { times: 3, absence: 1 }) == drafts.helped(course, false, 3, 1)
+  expect plan(written, Pace { times: 3, absence: 1 }) == repeats_model.helped(course, false, 3, 1)
 }

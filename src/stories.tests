@@ -1,5 +1,5 @@
 import tasks
-import ./model { Course, Step, escaped }
+import ./booklet_model { Course, Step, escaped }
 
 // Lists each mark as "words/form/gloss".
 fn marks_in(source: Str) -> List<Text> {
