@@ -34,17 +34,19 @@ test "an entry keeps the characters that were first typed for it" {
     == ["a\u{301}ma: salt (from lesson 1, met 2 times)"]
 }
 
-test "Latin words are in alphabetical order, and then the syllabary in the chart's" {
-  words = ["ada", "áma", "a²me", "a:mi", "Amo", "aʔmu", "wado", "ᎠᎹ", "ꭰꮝ", "ᎡᎶᎯ", "ᎩᏟ", "ᏪᏌ"]
+// Marks the words in the opposite order, and expects the glossary to have them in this one.
+fn expect_listed_in_order(words: [Str]) {
   source = words.reversed().map(word => "[{word}||x]").join(" ")
   expect lines_for([source]) == words.map(word => "{word}: x (from lesson 1, met 1 time)")
 }
 
-test "the syllable mv is listed with the other m's" {
-  words = ["ᎽᏴ", "Ᏽ", "Ꮎ"]
-  source = words.reversed().map(word => "[{word}||x]").join(" ")
-  expect lines_for([source]) == words.map(word => "{word}: x (from lesson 1, met 1 time)")
+test "Latin words are in alphabetical order, and then the syllabary in the chart's" {
+  expect_listed_in_order([
+    "ada", "áma", "a²me", "a:mi", "Amo", "aʔmu", "wado", "ᎠᎹ", "ꭰꮝ", "ᎡᎶᎯ", "ᎩᏟ", "ᏪᏌ",
+  ])
 }
+
+test "the syllable mv is listed with the other m's" { expect_listed_in_order(["ᎽᏴ", "Ᏽ", "Ꮎ"]) }
 
 const chart = "ᎠᎡᎢᎣᎤᎥ ᎦᎧᎨᎩᎪᎫᎬ ᎭᎮᎯᎰᎱᎲ ᎳᎴᎵᎶᎷᎸ ᎹᎺᎻᎼᎽᏵ ᎾᎿᏀᏁᏂᏃᏄᏅ ᏆᏇᏈᏉᏊᏋ "
   + "ᏌᏍᏎᏏᏐᏑᏒ ᏓᏔᏕᏖᏗᏘᏙᏚᏛ ᏜᏝᏞᏟᏠᏡᏢ ᏣᏤᏥᏦᏧᏨ ᏩᏪᏫᏬᏭᏮ ᏯᏰᏱᏲᏳᏴ"
@@ -59,17 +61,12 @@ test "every word of one or two syllables is in the chart's order, in either case
     for second in syllables { words.push("{first}{second}") }
   }
 
-  source = words.reversed().map(word => "[{word}||x]").join(" ")
-  lines = lines_for([source])
-  expect lines.size == words.size
-  for at, word in words { expect lines[at].cut(':').0 == word }
+  expect_listed_in_order(words.map(word => word[..]))
 }
 
 test "no way of writing the glottal stop moves a word" {
   stop = each("ʔ", "ɂ", "Ɂ", "ꞌ", "Ꞌ", "ˀ", "ʼ", "'", "’", "?")
-  words = ["ada", "a{stop}ma", "ana"]
-  source = words.reversed().map(word => "[{word}||x]").join(" ")
-  expect lines_for([source]) == words.map(word => "{word}: x (from lesson 1, met 1 time)")
+  expect_listed_in_order(["ada", "a{stop}ma", "ana"])
 }
 
 expect lines_for(["no marks"]).is_empty()

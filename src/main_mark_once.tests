@@ -312,7 +312,8 @@ test "a sign that a phrase stops short of, and its last word takes in, needs a m
   })
 }
 
-test "a mark on that phrase or word mends it, and a phrase may take in a sign" with scenarios {
+test "a mark on a phrase or its last word settles their sign, and a phrase may take one in"
+    with scenarios {
   with_tool(() => {
     write_file(
       "1.txt",

@@ -71,7 +71,7 @@ test "a phrase is reported if its last word fits with the next : or ?, as anothe
   expect marks_in(["{lesson} [b||z]", "a b{sign}"]) == ["1:1:1 a b{sign}=x|y", "1:1:3 b{sign}=z|y"]
 }
 
-test "it isn't for one entry, for other punctuation, or if the phrase has the sign too" {
+test "a phrase isn't reported for its own entry, for other punctuation, or for its own : or ?" {
   expect marks_in(["[a b|f|x] [b:|f|x]", "a b:"]) == ["a b=x", "b:=x"]
   expect marks_in(["[a b||x] [b!||y]", "a b!"]) == ["a b=x", "b!=y"]
   expect marks_in(["[a b||x] [a b:|a b|x] [b:||y]", "a b:"]) == ["b:=y", "a b:=x"]
@@ -110,7 +110,7 @@ fn taught_with_any_ending(words: [Symbol]) -> List<Stroke> {
 }
 
 // Random stories seldom teach both a phrase and its last word with a sign, so this tries each way.
-test "it matches the model whatever signs end a phrase and its last word" {
+test "recognition matches the model whatever signs end a phrase and its last word" {
   taught = taught_with_any_ending([:syllable, :space, :a]) + taught_with_any_ending([:a])
   ending: List<Stroke> = [:symbol(each(:colon, :question, :dot)), :symbol(each(:question, :space))]
   expect_as_modeled(

@@ -53,14 +53,14 @@ test "a sense has help after another sense of its spelling" {
   expect thinned(["[[a||x]||y]"]) == "a [x] [y]"
 }
 
-test "that goes for one that was met lately too, but only while it's due" {
+test "a sense from an earlier lesson has help after another sense, but only while it's due" {
   course: List<Str> = ["[a||y]", "", "[a||x] [a||y] [a||y]"]
   expect thinned(course, times: each(1, 9), absence: 1) == "a [x] a [y] a"
   expect thinned(course, absence: 2) == "a [x] a [y] a"
   expect thinned(course, times: 1, absence: 2) == "a [x] a a"
 }
 
-test "another sense only counts if it had help, as a whole word" {
+test "another sense only brings help back if it had help itself, as a whole word" {
   expect thinned(["[a||y] [a||y]", "[a||x] [a||y] [a||x]"], times: 2) == "a [x] a a"
   expect thinned(["[a||x] [a||y]b [a||x]"]) == "a [x] ab [a = y] a"
 }
