@@ -1,7 +1,9 @@
 // Finds where words start and end. Positions are byte offsets.
 part proofs/boundaries
 
-import ./spacing
+import ./characters {
+  is_break_at, is_letter_at, is_sign_at, is_single_quote_at, kind, kind_at, may_be_left_out, signs,
+}
 
 // Returns the end of the word that reaches `at`, before any punctuation that follows it. Latin
 // spellings use colons, question marks, apostrophes and digits inside words, so only a space, a
@@ -30,16 +32,6 @@ pub fn word_end(text: Str, at: Size) -> Size {
   proof skips_punctuation(text, end, text.size)
   end
 }
-
-// Returns the end of the character that starts at `at`, or of the row that stands for one.
-pub fn character_end(text: Str, at: Size) -> Size {
-  var end = at + 1
-  while end < text.size and kind(text, end) is :continuation { end += 1 }
-  end
-}
-
-// These may be punctuation, or may end a spelling, as in ama:, ama? and tsalag(i).
-const signs = ascii_set(":?)")
 
 // Returns the end of the run of signs that starts at `at`.
 pub fn skip_signs(text: Str, at: Size) -> Size {
@@ -119,10 +111,6 @@ fn has_only_quotes_after(text: Str, at: Size) -> Bool {
   true
 }
 
-fn is_single_quote_at(text: Str, at: Size) -> Bool {
-  text.bytes.decode_char(at) is some((c, _)) and c is '‘' | '’' | '\''
-}
-
 pub fn has_letter(text: Str, start: Size, end: Size) -> Bool {
   require end <= text.size
   claim result == has_letter_between(text, start, end)
@@ -160,73 +148,6 @@ pub fn is_one_word(text: Str, start: Size, end: Size) -> Bool {
   }
 
   kind(text, start) is not :continuation
-}
-
-// Whether what starts here belongs to a word, even at its edge. Digits and apostrophes do too.
-pub fn is_letter_at(text: Str, at: Size) -> Bool {
-  require at < text.size
-
-  kind(text, at) is :letter
-}
-
-// What starts at a byte. A `continuation` is the middle of a character. A long row of dots or
-// hyphens stands for one character, an ellipsis or a dash, so no help or token can split it.
-type Kind = letter | punctuation | word_break | continuation
-
-fn kind(text: Str, at: Size) -> Kind {
-  require at < text.size
-  claim result == kind_at(text, at)
-
-  (c, _) = text.bytes.decode_char(at) else return :continuation
-  if (c == '.' and is_in_row(text, at, 3)) or (c == '-' and is_in_row(text, at, 2)) {
-    return if text.get(at - 1) == text[at] { :continuation } else { :word_break }
-  }
-
-  if c.is_space() or c is '—' | '–' | '…' { return :word_break }
-  if is_outer_punctuation(c) { :punctuation } else { :letter }
-}
-
-// Whether the byte at `at` is one of at least `size` in a row that are all the same.
-fn is_in_row(text: Str, at: Size, size: Size) -> Bool {
-  require at < text.size
-
-  var start = at, end = at + 1
-  while end - start < size and text.get(start - 1) == text[at] { start -= 1 }
-  while end - start < size and text.get(end) == text[at] { end += 1 }
-  end - start >= size
-}
-
-// An apostrophe isn't here, since it may be a glottal stop.
-fn is_outer_punctuation(c: Char) -> Bool {
-  c is '.' | ',' | ';' | ':' | '!' | '?' | '"' | '“' | '”' | '«' | '»' | '(' | ')'
-}
-
-spec fn kind_of(code: Int) -> Kind {
-  if spacing.is_space(code) or code == '—' or code == '–' or code == '…' { return :word_break }
-  punctuation: List<Int> = ['.', ',', ';', ':', '!', '?', '"', '“', '”', '«', '»', '(', ')']
-  if punctuation.has(code) { :punctuation } else { :letter }
-}
-
-spec fn kind_at(text: [u8], at: Int) -> Kind {
-  if not (0 <= at < text.size) { return :word_break }
-  if is_in_long_row(text, at) {
-    return if text.get(at - 1) == text[at] { :continuation } else { :word_break }
-  }
-
-  if utf8_whole(text, at) { kind_of(utf8_point(text, at)) } else { :continuation }
-}
-
-// Whether the byte is one of three dots in a row, or of two hyphens.
-spec fn is_in_long_row(text: [u8], at: Int) -> Bool {
-  appears_at(text, "...", at - 2)
-    or appears_at(text, "...", at - 1)
-    or appears_at(text, "...", at)
-    or appears_at(text, "--", at - 1)
-    or appears_at(text, "--", at)
-}
-
-pub spec fn is_sign_at(text: [u8], at: Int) -> Bool {
-  0 <= at < text.size and text[at] is ':' | '?' | ')'
 }
 
 // Whether there's no break from `start` to `end`, not even the rest of one that began sooner.
@@ -287,14 +208,6 @@ spec fn is_spare_after(text: [u8], at: Int) -> Bool {
   claim if not has_letter_after(text, at) { result }
 
   is_break_at(text, at) or (may_be_left_out(text, at) and is_spare_after(text, at + 1))
-}
-
-pub spec fn is_break_at(text: [u8], at: Int) -> Bool { kind_at(text, at) == :word_break }
-
-// Whether the byte is punctuation or a single quote, or else starts no character.
-pub spec fn may_be_left_out(text: [u8], at: Int) -> Bool {
-  kind_at(text, at) is :punctuation | :continuation
-    or (kind_at(text, at) is :letter and utf8_point(text, at) is '‘' | '’' | '\'')
 }
 
 // Whether something can be put here without cutting a word or a character.

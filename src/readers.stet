@@ -1,7 +1,8 @@
 // Sets help into a story's text.
 import ./boundaries {
-  has_letter_before, has_no_break, is_one_word, is_sign_at, is_word_start, skip_signs, word_end,
+  has_letter_before, has_no_break, is_one_word, is_word_start, skip_signs, word_end,
 }
+import ./characters { is_sign_at }
 import ./entries { are_alike, look_alike }
 import ./spacing
 import ./stories { Mark, Story }

@@ -1,6 +1,7 @@
 // Cuts a text into its words and the punctuation between them.
 import unicode
-import ./boundaries { character_end, is_letter_at, word_end }
+import ./boundaries { word_end }
+import ./characters { character_end, is_letter_at }
 
 // A stretch of a story's text, as byte offsets.
 pub data Span { start: Size, end: Size }

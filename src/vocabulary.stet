@@ -1,6 +1,7 @@
 // Keeps the spellings that the teacher's marks have taught.
 import unicode
 import ./boundaries { are_whole_but_for_quotes, is_whole_but_for_quotes }
+import ./characters { is_break_at, may_be_left_out }
 import ./entries { Entry }
 import ./search { Search }
 import ./spacing { single_spaced }
@@ -81,9 +82,9 @@ pub spec fn teaches(story: Story, mark: Mark, spelling: Text) -> Bool {
 pub proof fn no_quoted_mark_is_ignored(story: Story, mark: Mark, before: Int, after: Int) {
   require story.marks.has(mark) and boundaries.has_letter_between(story.text, mark.start, mark.end)
   require before < mark.start and mark.end <= after
-  require boundaries.is_break_at(story.text, before) and boundaries.is_break_at(story.text, after)
-  require every at in before + 1..mark.start { boundaries.may_be_left_out(story.text, at) }
-  require every at in mark.end..after { boundaries.may_be_left_out(story.text, at) }
+  require is_break_at(story.text, before) and is_break_at(story.text, after)
+  require every at in before + 1..mark.start { may_be_left_out(story.text, at) }
+  require every at in mark.end..after { may_be_left_out(story.text, at) }
   claim teaches(story, mark, spelling_at(story.text, mark.start, mark.end))
 }
 
