@@ -1,8 +1,10 @@
-// Finds where words start and end. Positions are byte offsets.
+// Finds where words start and end. Positions are byte offsets. A function whose name ends in _spec
+// says what the code of that name is proved to return.
 part proofs/boundaries
 
 import ./characters {
-  is_break_at, is_letter_at, is_sign_at, is_single_quote_at, kind, kind_at, may_be_left_out, signs,
+  is_break_at, is_letter_at, is_punctuation_or_quote, is_sign_at, is_single_quote_at, kind, kind_at,
+  signs,
 }
 
 // Returns the end of the word that reaches `at`, before any punctuation that follows it. Latin
@@ -47,73 +49,60 @@ pub fn skip_signs(text: Str, at: Size) -> Size {
   past
 }
 
-pub fn is_word_start(text: Str, at: Size) -> Bool {
-  require at <= text.size
-  claim result == not has_letter_before(text, at)
+// A single quote can't be told from a glottal stop, so it's a letter. Only a mark that the teacher
+// wrote may decide that one is no part of its word.
+pub type Quotes = are_letters | may_be_left_out
 
-  for previous in reverse 0..at {
-    invariant has_letter_before(text, at) == has_letter_before(text, previous)
-
-    match kind(text, previous) {
-      :letter => return false
-      :word_break => return true
-      :punctuation | :continuation => {}
-    }
-  }
-
-  true
-}
-
-// Whether there's a word from `start` to `end`, and neither of those is inside one.
-pub fn is_whole_words(text: Str, start: Size, end: Size) -> Bool {
+// Whether there's a word from `start` to `end`, and no word there has more letters outside.
+pub fn is_whole_words(text: Str, start: Size, end: Size, quotes: Quotes) -> Bool {
   require start <= end <= text.size
-  claim result == are_whole_words(text, start, end)
-
-  has_letter(text, start, end) and not is_inside_word(text, start) and not is_inside_word(text, end)
-}
-
-// The same for a mark that the teacher wrote, which may also leave out single quotes. Those can't
-// be told from glottal stops, so nothing but a mark may decide that they're no part of the word.
-pub fn is_whole_but_for_quotes(text: Str, start: Size, end: Size) -> Bool {
-  require start <= end <= text.size
-  claim result == are_whole_but_for_quotes(text, start, end)
+  claim result == is_whole_words_spec(text, start, end, quotes)
 
   has_letter(text, start, end)
-    and (not is_inside_word(text, start) or has_only_quotes_before(text, start))
-    and (not is_inside_word(text, end) or has_only_quotes_after(text, end))
+    and not (finds_letter(text, start, :after) and finds_letter(text, start, :before, quotes))
+    and not (finds_letter(text, end, :after, quotes) and finds_letter(text, end, :before))
 }
 
-fn has_only_quotes_before(text: Str, at: Size) -> Bool {
+pub fn is_word_start(text: Str, at: Size) -> Bool {
   require at <= text.size
-  claim result == is_spare_before(text, at)
+  claim result == not has_letter_before(text, at, :are_letters)
 
-  for previous in reverse 0..at {
-    invariant is_spare_before(text, at) == is_spare_before(text, previous)
-
-    if kind(text, previous) is :word_break { return true }
-    if is_letter_at(text, previous) and not is_single_quote_at(text, previous) { return false }
-  }
-
-  true
+  not finds_letter(text, at, :before)
 }
 
-fn has_only_quotes_after(text: Str, at: Size) -> Bool {
+type Side = before | after
+
+// Whether there's a letter between `at` and the nearest break on that side of it. It's inline so
+// that each caller's loop only goes one way.
+inline fn finds_letter(text: Str, at: Size, side: Side, quotes: Quotes = :are_letters) -> Bool {
   require at <= text.size
-  claim result == is_spare_after(text, at)
+  claim if side == :before { result == has_letter_before(text, at, quotes) }
+  claim if side == :after { result == has_letter_after(text, at, quotes) }
 
-  for next in at..text.size {
-    invariant is_spare_after(text, at) == is_spare_after(text, next)
+  step = if side == :before { -1 } else { 1 }
+  var next = if side == :before { at - 1 } else { at }
+  while 0 <= next < text.size {
+    invariant if side == :before {
+      has_letter_before(text, at, quotes) == has_letter_before(text, next + 1, quotes)
+    } else {
+      has_letter_after(text, at, quotes) == has_letter_after(text, next, quotes)
+    }
 
-    if kind(text, next) is :word_break { return true }
-    if is_letter_at(text, next) and not is_single_quote_at(text, next) { return false }
+    match kind(text, next) {
+      :word_break => return false
+      :letter => if quotes == :are_letters or not is_single_quote_at(text, next) { return true }
+      :punctuation | :continuation => {}
+    }
+
+    next += step
   }
 
-  true
+  false
 }
 
 pub fn has_letter(text: Str, start: Size, end: Size) -> Bool {
   require end <= text.size
-  claim result == has_letter_between(text, start, end)
+  claim result == has_letter_spec(text, start, end)
 
   for at in start..end {
     if is_letter_at(text, at) { return true }
@@ -122,26 +111,9 @@ pub fn has_letter(text: Str, start: Size, end: Size) -> Bool {
   false
 }
 
-fn is_inside_word(text: Str, at: Size) -> Bool {
-  require at <= text.size
-  claim result == (has_letter_before(text, at) and has_letter_after(text, at))
-
-  for next in at..text.size {
-    invariant has_letter_after(text, at) == has_letter_after(text, next)
-
-    match kind(text, next) {
-      :letter => return not is_word_start(text, at)
-      :word_break => return false
-      :punctuation | :continuation => {}
-    }
-  }
-
-  false
-}
-
 pub fn is_one_word(text: Str, start: Size, end: Size) -> Bool {
   require start < end <= text.size
-  claim result == has_no_break(text, start, end)
+  claim result == is_one_word_spec(text, start, end)
 
   for at in start..end {
     if kind(text, at) is :word_break { return false }
@@ -151,68 +123,44 @@ pub fn is_one_word(text: Str, start: Size, end: Size) -> Bool {
 }
 
 // Whether there's no break from `start` to `end`, not even the rest of one that began sooner.
-pub spec fn has_no_break(text: [u8], start: Int, end: Int) -> Bool {
+pub spec fn is_one_word_spec(text: [u8], start: Int, end: Int) -> Bool {
   kind_at(text, start) != :continuation
     and every at in start..end { kind_at(text, at) != :word_break }
 }
 
-// Whether a letter comes before the next break.
-spec fn has_letter_after(text: [u8], at: Int) -> Bool {
-  decreases text.size - at
-
-  match kind_at(text, at) {
-    :letter => true
-    :word_break => false
-    :punctuation | :continuation => has_letter_after(text, at + 1)
-  }
-}
-
-// Whether a letter has come since the last break.
-pub spec fn has_letter_before(text: [u8], at: Int) -> Bool {
-  decreases at
-
-  match kind_at(text, at - 1) {
-    :letter => true
-    :word_break => false
-    :punctuation | :continuation => has_letter_before(text, at - 1)
-  }
-}
-
-pub spec fn has_letter_between(text: [u8], start: Int, end: Int) -> Bool {
+pub spec fn has_letter_spec(text: [u8], start: Int, end: Int) -> Bool {
   any at in start..end { kind_at(text, at) == :letter }
 }
 
-pub spec fn are_whole_words(text: [u8], start: Int, end: Int) -> Bool {
-  has_letter_between(text, start, end)
-    and not (has_letter_before(text, start) and has_letter_after(text, start))
-    and not (has_letter_before(text, end) and has_letter_after(text, end))
+pub spec fn is_whole_words_spec(text: [u8], start: Int, end: Int, quotes: Quotes) -> Bool {
+  has_letter_spec(text, start, end)
+    and not (has_letter_before(text, start, quotes) and has_letter_after(text, start, :are_letters))
+    and not (has_letter_before(text, end, :are_letters) and has_letter_after(text, end, quotes))
 }
 
-pub spec fn are_whole_but_for_quotes(text: [u8], start: Int, end: Int) -> Bool {
-  has_letter_between(text, start, end)
-    and (is_spare_before(text, start) or not has_letter_after(text, start))
-    and (is_spare_after(text, end) or not has_letter_before(text, end))
-}
-
-// Whether a mark may leave out all that has come since the last break.
-spec fn is_spare_before(text: [u8], at: Int) -> Bool {
+// Whether a letter has come since the last break.
+pub spec fn has_letter_before(text: [u8], at: Int, quotes: Quotes) -> Bool {
   decreases at
-  claim if not has_letter_before(text, at) { result }
 
-  is_break_at(text, at - 1) or (may_be_left_out(text, at - 1) and is_spare_before(text, at - 1))
+  not is_break_at(text, at - 1)
+    and (counts_as_letter(text, at - 1, quotes) or has_letter_before(text, at - 1, quotes))
 }
 
-// Whether a mark may leave out all that comes before the next break.
-spec fn is_spare_after(text: [u8], at: Int) -> Bool {
+// Whether a letter comes before the next break.
+spec fn has_letter_after(text: [u8], at: Int, quotes: Quotes) -> Bool {
   decreases text.size - at
-  claim if not has_letter_after(text, at) { result }
 
-  is_break_at(text, at) or (may_be_left_out(text, at) and is_spare_after(text, at + 1))
+  not is_break_at(text, at)
+    and (counts_as_letter(text, at, quotes) or has_letter_after(text, at + 1, quotes))
+}
+
+spec fn counts_as_letter(text: [u8], at: Int, quotes: Quotes) -> Bool {
+  kind_at(text, at) == :letter and (quotes == :are_letters or not is_punctuation_or_quote(text, at))
 }
 
 // Whether something can be put here without cutting a word or a character.
 pub spec fn is_word_end(text: [u8], at: Int) -> Bool {
-  kind_at(text, at) != :continuation and not has_letter_after(text, at)
+  kind_at(text, at) != :continuation and not has_letter_after(text, at, :are_letters)
 }
 
 pub spec fn first_end_from(text: [u8], at: Int) -> Int {
@@ -221,6 +169,15 @@ pub spec fn first_end_from(text: [u8], at: Int) -> Int {
   claim every sooner in at..result { not is_word_end(text, sooner) }
 
   if is_word_end(text, at) { at } else { first_end_from(text, at + 1) }
+}
+
+// Leaving out quotes finds no more letters, so a mark on whole words is never the worse for it.
+pub proof fn quotes_only_hide_letters(text: Str, at: Size) {
+  claim if has_letter_before(text, at, :may_be_left_out) {
+    has_letter_before(text, at, :are_letters)
+  }
+
+  claim if has_letter_after(text, at, :may_be_left_out) { has_letter_after(text, at, :are_letters) }
 }
 
 // What must never happen, whatever counts as punctuation: a word is taken to end just before a

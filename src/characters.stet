@@ -86,7 +86,7 @@ pub spec fn is_sign_at(text: [u8], at: Int) -> Bool {
 pub spec fn is_break_at(text: [u8], at: Int) -> Bool { kind_at(text, at) == :word_break }
 
 // Whether the byte is punctuation or a single quote, or else starts no character.
-pub spec fn may_be_left_out(text: [u8], at: Int) -> Bool {
+pub spec fn is_punctuation_or_quote(text: [u8], at: Int) -> Bool {
   kind_at(text, at) is :punctuation | :continuation
     or (kind_at(text, at) is :letter and utf8_point(text, at) is '‘' | '’' | '\'')
 }

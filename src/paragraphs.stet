@@ -2,7 +2,7 @@
 import ./spacing { is_visible }
 
 // Whether a blank line ends between `from` and `to`. A line with only spaces on it is blank.
-pub fn has_break(text: Str, from: Size, to: Size) -> Bool {
+pub fn has_blank_line(text: Str, from: Size, to: Size) -> Bool {
   require to <= text.size
   claim result == is_parted(text, from, to)
 

@@ -1,6 +1,6 @@
 // Sets help into a story's text.
 import ./boundaries {
-  has_letter_before, has_no_break, is_one_word, is_word_start, skip_signs, word_end,
+  has_letter_before, is_one_word_spec, is_one_word, is_word_start, skip_signs, word_end,
 }
 import ./characters { is_sign_at }
 import ./entries { are_alike, look_alike }
@@ -67,14 +67,15 @@ spec fn is_place_for_help(story: Story, at: Int) -> Bool {
 
 spec fn wording(mark: Mark, text: [u8]) -> [u8] {
   words = mark.spelling(text)
-  covered: [u8] = if is_whole_word(mark, text) { "" } else { words + " = " }
+  covered: [u8] = if help_omits_words(mark, text) { "" } else { words + " = " }
   form: [u8] = if look_alike(words, mark.form) { "" } else { mark.form.bytes + ": " }
   "[".bytes + covered + form + mark.gloss.bytes + "]"
 }
 
-spec fn is_whole_word(mark: Mark, text: [u8]) -> Bool {
-  not has_letter_before(text, mark.start)
-    and has_no_break(text, mark.start, mark.end)
+// Help needn't say which words it's for if its mark is on just the word before it.
+spec fn help_omits_words(mark: Mark, text: [u8]) -> Bool {
+  not has_letter_before(text, mark.start, :are_letters)
+    and is_one_word_spec(text, mark.start, mark.end)
     and boundaries.is_word_end(text, mark.end)
 }
 
@@ -166,7 +167,7 @@ spec fn is_faithful(help: Help?, mark: Mark, text: [u8], is_due: Bool) -> Bool {
   is_due
     and given.gloss == mark.gloss
     and (if look_alike(words, mark.form) { given.form is none } else { given.form == mark.form })
-    and if is_whole_word(mark, text) {
+    and if help_omits_words(mark, text) {
       given.words is none
     } else {
       given.words is some(named) and named == words

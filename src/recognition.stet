@@ -2,7 +2,7 @@
 part proofs/recognition
 
 import scan
-import ./boundaries { are_whole_words, has_letter, has_letter_between, is_whole_words }
+import ./boundaries { has_letter, has_letter_spec, is_whole_words, is_whole_words_spec }
 import ./coverage { Coverage }
 import ./entries { Entry }
 import ./paragraphs
@@ -82,12 +82,12 @@ spec fn is_recognized(mark: Mark, story: Story, so_far: [Story]) -> Bool {
 
 // These are whole words, and a written mark that covers any of them has them all, and more words.
 spec fn is_left_to_recognize(story: Story, start: Int, end: Int) -> Bool {
-  are_whole_words(story.text, start, end) and every mark in story.marks {
+  is_whole_words_spec(story.text, start, end, quotes: :are_letters) and every mark in story.marks {
     if mark.start < end and start < mark.end {
       mark.start <= start
         and end <= mark.end
-        and (has_letter_between(story.text, mark.start, start)
-          or has_letter_between(story.text, end, mark.end))
+        and (has_letter_spec(story.text, mark.start, start)
+          or has_letter_spec(story.text, end, mark.end))
     }
   }
 }
@@ -162,9 +162,9 @@ fn can_be_recognized(story: Story, span: Span, written: Coverage) -> Bool {
   claim if result { is_left_to_recognize(story, span.start, span.end) }
 
   text = story.text
-  is_whole_words(text, span.start, span.end)
+  is_whole_words(text, span.start, span.end, quotes: :are_letters)
     and written.over(span).all(mark => is_longer_phrase(text, mark, span))
-    and not paragraphs.has_break(text, span.start, span.end)
+    and not paragraphs.has_blank_line(text, span.start, span.end)
 }
 
 // More punctuation isn't enough, or marking ama: wouldn't keep ama from being recognized in it.

@@ -1,5 +1,5 @@
 // Leaves out help that would repeat the latest help for its spelling in its paragraph.
-import ./boundaries { are_whole_but_for_quotes, is_whole_but_for_quotes }
+import ./boundaries { is_whole_words, is_whole_words_spec }
 import ./entries { Entry }
 import ./fading { Pace }
 import ./paragraphs
@@ -33,10 +33,10 @@ fn thin_out(story: Story, due: [Bool]) -> List<Bool> {
     }
 
     // Help is printed on the line on which its mark ends.
-    if paragraphs.has_break(story.text, done, mark.end) { latest = Map() }
+    if paragraphs.has_blank_line(story.text, done, mark.end) { latest = Map() }
     done = mark.end
 
-    if due[at] and is_whole_but_for_quotes(story.text, mark.start, mark.end) {
+    if due[at] and is_whole_words(story.text, mark.start, mark.end, quotes: :may_be_left_out) {
       spelling = spelling_at(story.text, mark.start, mark.end)
       kept.push(latest.get(spelling) != mark.entry)
       latest[spelling] = mark.entry
@@ -64,7 +64,7 @@ spec fn is_left(story: Story, due: [Bool], at: Int) -> Bool {
 spec fn is_repeat(story: Story, help: [Bool], at: Int) -> Bool {
   mark = story.marks.get(at) else return false
   spelling = spelling_at(story.text, mark.start, mark.end)
-  are_whole_but_for_quotes(story.text, mark.start, mark.end)
+  is_whole_words_spec(story.text, mark.start, mark.end, quotes: :may_be_left_out)
     and is_latest_help(story, help, at, spelling, mark.entry, mark.end)
 }
 

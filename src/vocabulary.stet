@@ -1,7 +1,7 @@
 // Keeps the spellings that the teacher's marks have taught.
 import unicode
-import ./boundaries { are_whole_but_for_quotes, is_whole_but_for_quotes }
-import ./characters { is_break_at, may_be_left_out }
+import ./boundaries { is_whole_words, is_whole_words_spec }
+import ./characters { is_break_at, is_punctuation_or_quote }
 import ./entries { Entry }
 import ./search { Search }
 import ./spacing { single_spaced }
@@ -39,7 +39,7 @@ pub fn Vocabulary.after(take self, story: Story) -> Vocabulary {
       }
     }
 
-    if not is_whole_but_for_quotes(story.text, mark.start, mark.end) { continue }
+    if not is_whole_words(story.text, mark.start, mark.end, quotes: :may_be_left_out) { continue }
 
     edit senses = known.taught.get_or_insert(spelling_at(story.text, mark.start, mark.end), Map())
     if not senses.has(mark.entry) {
@@ -73,18 +73,18 @@ pub spec fn Vocabulary.sense(self, spelling: Text, entry: Entry) -> Mark? {
 }
 
 pub spec fn teaches(story: Story, mark: Mark, spelling: Text) -> Bool {
-  are_whole_but_for_quotes(story.text, mark.start, mark.end)
+  is_whole_words_spec(story.text, mark.start, mark.end, quotes: :may_be_left_out)
     and spelling_at(story.text, mark.start, mark.end) == spelling
 }
 
 // What must never happen: a mark is ignored, though nothing but punctuation and single quotes comes
 // between it and the breaks at `before` and `after`.
 pub proof fn no_quoted_mark_is_ignored(story: Story, mark: Mark, before: Int, after: Int) {
-  require story.marks.has(mark) and boundaries.has_letter_between(story.text, mark.start, mark.end)
+  require story.marks.has(mark) and boundaries.has_letter_spec(story.text, mark.start, mark.end)
   require before < mark.start and mark.end <= after
   require is_break_at(story.text, before) and is_break_at(story.text, after)
-  require every at in before + 1..mark.start { may_be_left_out(story.text, at) }
-  require every at in mark.end..after { may_be_left_out(story.text, at) }
+  require every at in before + 1..mark.start { is_punctuation_or_quote(story.text, at) }
+  require every at in mark.end..after { is_punctuation_or_quote(story.text, at) }
   claim teaches(story, mark, spelling_at(story.text, mark.start, mark.end))
 }
 

@@ -20,7 +20,9 @@ proof fn whole_character(text: Str, at: Int) {
 proof fn skips_punctuation(text: Str, from: Int, to: Int) {
   require from <= to, every at in from..to { kind_at(text, at) is :punctuation | :continuation }
   decreases to - from
-  claim every at in from..=to { has_letter_after(text, at) == has_letter_after(text, to) }
+  claim every at in from..=to {
+    has_letter_after(text, at, :are_letters) == has_letter_after(text, to, :are_letters)
+  }
 
   if from < to { skips_punctuation(text, from + 1, to) }
 }
