@@ -1,6 +1,7 @@
 // Lists the entries that learners have met.
 import unicode
 import ./entries { Entry }
+import ./spellings { Spelling }
 import ./stories { Mark, Story }
 
 // An entry as it was typed when it first appeared. Lessons count from 0.
@@ -173,19 +174,19 @@ fn entry_line(listing: Listing) -> Line {
 fn cross_references(lessons: [Story]) -> List<Line> {
   claim result.map(line => line.text.bytes) == reference_wordings(meetings(lessons))
 
-  var lines = List<Line>(), listed = Set<(Entry, Text)>()
+  var lines = List<Line>(), listed = Set<(Entry, Spelling)>()
   spec var met = List<Meeting>()
   for lesson, story in lessons {
     invariant met == meetings(lessons[..lesson])
     invariant lines.map(line => line.text.bytes) == reference_wordings(met)
-    invariant every key: (Entry, Text) { listed.has(key) == has_spelling(met, key.0, key.1) }
+    invariant every key: (Entry, Spelling) { listed.has(key) == has_spelling(met, key.0, key.1) }
 
     for at, mark in story.marks {
       invariant met
         == meetings(lessons[..lesson])
           + story.marks[..at].map(past => Meeting { mark: past, story, lesson })
       invariant lines.map(line => line.text.bytes) == reference_wordings(met)
-      invariant every key: (Entry, Text) { listed.has(key) == has_spelling(met, key.0, key.1) }
+      invariant every key: (Entry, Spelling) { listed.has(key) == has_spelling(met, key.0, key.1) }
 
       if other_spelling(mark, story) is some(spelling) and listed.add((mark.entry, spelling)) {
         words = mark.words(story.text)
@@ -203,13 +204,13 @@ fn cross_references(lessons: [Story]) -> List<Line> {
   lines
 }
 
-// Returns a key for the marked words, unless they're just the dictionary form.
-fn other_spelling(mark: Mark, story: Story) -> Text? {
-  spec key = unicode.name_key(mark.words(story.text))
-  claim result == if key != unicode.name_key(mark.form) { some(key) } else { none }
+// Returns the spelling of the marked words, unless that's just the dictionary form's.
+fn other_spelling(mark: Mark, story: Story) -> Spelling? {
+  spec marked = Spelling(mark.words(story.text))
+  claim result == if marked != Spelling(mark.form) { some(marked) } else { none }
 
-  spelling = unicode.name_key(mark.words(story.text))
-  if spelling == unicode.name_key(mark.form) { none } else { spelling }
+  spelling = Spelling(mark.words(story.text))
+  if spelling == Spelling(mark.form) { none } else { spelling }
 }
 
 // A line for the first meeting with each other spelling of each entry.
@@ -219,13 +220,13 @@ spec fn reference_wordings(met: [Meeting]) -> [[u8]] {
   if other_spelling(mark, last.story) is some(spelling)
       and not has_spelling(earlier, mark.entry, spelling) {
     reference_wordings(earlier)
-      + [mark.spelling(last.story.text) + " → " + mark.form.bytes + ": " + mark.gloss.bytes]
+      + [mark.words_spec(last.story.text) + " → " + mark.form.bytes + ": " + mark.gloss.bytes]
   } else {
     reference_wordings(earlier)
   }
 }
 
-spec fn has_spelling(met: [Meeting], entry: Entry, spelling: Text) -> Bool {
+spec fn has_spelling(met: [Meeting], entry: Entry, spelling: Spelling) -> Bool {
   met.any(
     meeting => meeting.mark.entry == entry
       and other_spelling(meeting.mark, meeting.story) == spelling

@@ -66,7 +66,7 @@ spec fn is_place_for_help(story: Story, at: Int) -> Bool {
 }
 
 spec fn wording(mark: Mark, text: [u8]) -> [u8] {
-  words = mark.spelling(text)
+  words = mark.words_spec(text)
   covered: [u8] = if help_omits_words(mark, text) { "" } else { words + " = " }
   form: [u8] = if look_alike(words, mark.form) { "" } else { mark.form.bytes + ": " }
   "[".bytes + covered + form + mark.gloss.bytes + "]"
@@ -163,7 +163,7 @@ fn place_for_help(story: Story, from: Size) -> Size {
 
 spec fn is_faithful(help: Help?, mark: Mark, text: [u8], is_due: Bool) -> Bool {
   given = help else return not is_due
-  words = mark.spelling(text)
+  words = mark.words_spec(text)
   is_due
     and given.gloss == mark.gloss
     and (if look_alike(words, mark.form) { given.form is none } else { given.form == mark.form })

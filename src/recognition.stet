@@ -7,9 +7,10 @@ import ./coverage { Coverage }
 import ./entries { Entry }
 import ./paragraphs
 import ./spacing { single_spaced }
+import ./spellings { Spelling, is_on_spelling, spelling_at }
 import ./stories { Mark, Story }
 import ./tokens { Span }
-import ./vocabulary { Vocabulary, spelling_at, teaches }
+import ./vocabulary { Vocabulary }
 
 // Unmarked words that several entries fit. `senses` has a mark for each of those.
 pub data Ambiguity { lesson: Size, position: scan.Position, words: Text, senses: List<Mark> }
@@ -70,12 +71,14 @@ spec fn is_recognized(mark: Mark, story: Story, so_far: [Story]) -> Bool {
   is_left_to_recognize(story, mark.start, mark.end)
     and (any past in so_far {
       any taught in past.marks {
-        teaches(past, taught, spelling) and taught.form == mark.form and taught.gloss == mark.gloss
+        is_on_spelling(past, taught, spelling)
+          and taught.form == mark.form
+          and taught.gloss == mark.gloss
       }
     })
     and every past in so_far {
       every taught in past.marks {
-        taught.entry == mark.entry or not teaches(past, taught, spelling)
+        taught.entry == mark.entry or not is_on_spelling(past, taught, spelling)
       }
     }
 }
@@ -151,7 +154,7 @@ fn marks_that_fit(story: Story, spans: [Span], written: Coverage, known: Vocabul
   fits
 }
 
-spec fn has_every_sense(marks: [Mark], spelling: Text, known: Vocabulary) -> Bool {
+spec fn has_every_sense(marks: [Mark], spelling: Spelling, known: Vocabulary) -> Bool {
   every entry: Entry {
     known.sense(spelling, entry) is none or any mark in marks { mark.entry == entry }
   }

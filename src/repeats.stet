@@ -1,10 +1,9 @@
 // Leaves out help that would repeat the latest help for its spelling in its paragraph.
-import ./boundaries { is_whole_words, is_whole_words_spec }
 import ./entries { Entry }
 import ./fading { Pace }
 import ./paragraphs
+import ./spellings { Spelling, is_on_spelling, spelling_at }
 import ./stories { Story }
-import ./vocabulary { spelling_at }
 
 // Returns, for each mark of each lesson, whether it still has help.
 pub fn plan(lessons: [Story], pace: Pace) -> List<List<Bool>> {
@@ -21,12 +20,12 @@ fn thin_out(story: Story, due: [Bool]) -> List<Bool> {
   claim result.size == story.marks.size
   claim every at in 0..story.marks.size { result[at] == is_left(story, due, at) }
 
-  var kept = List<Bool>(), latest = Map<Text, Entry>(), done = 0
+  var kept = List<Bool>(), latest = Map<Spelling, Entry>(), done = 0
   for at, mark in story.marks {
     invariant done == if at == 0 { 0 } else { story.marks[at - 1].end }
     invariant kept.size == at
     invariant every past in 0..at { kept[past] == is_left(story, due, past) }
-    invariant every spelling: Text {
+    invariant every spelling: Spelling {
       every entry: Entry {
         (latest.get(spelling) == entry) == is_latest_help(story, due, at, spelling, entry, done)
       }
@@ -36,8 +35,7 @@ fn thin_out(story: Story, due: [Bool]) -> List<Bool> {
     if paragraphs.has_blank_line(story.text, done, mark.end) { latest = Map() }
     done = mark.end
 
-    if due[at] and is_whole_words(story.text, mark.start, mark.end, quotes: :may_be_left_out) {
-      spelling = spelling_at(story.text, mark.start, mark.end)
+    if due[at] and spellings.of_mark(story, mark) is some(spelling) {
       kept.push(latest.get(spelling) != mark.entry)
       latest[spelling] = mark.entry
     } else {
@@ -64,7 +62,7 @@ spec fn is_left(story: Story, due: [Bool], at: Int) -> Bool {
 spec fn is_repeat(story: Story, help: [Bool], at: Int) -> Bool {
   mark = story.marks.get(at) else return false
   spelling = spelling_at(story.text, mark.start, mark.end)
-  is_whole_words_spec(story.text, mark.start, mark.end, quotes: :may_be_left_out)
+  is_on_spelling(story, mark, spelling)
     and is_latest_help(story, help, at, spelling, mark.entry, mark.end)
 }
 
@@ -74,7 +72,7 @@ spec fn is_latest_help(
   story: Story,
   help: [Bool],
   count: Int,
-  spelling: Text,
+  spelling: Spelling,
   entry: Entry,
   here: Int,
 ) -> Bool {
@@ -91,9 +89,9 @@ spec fn is_latest_help(
   }
 }
 
-spec fn has_help_for(story: Story, help: [Bool], at: Int, spelling: Text) -> Bool {
+spec fn has_help_for(story: Story, help: [Bool], at: Int, spelling: Spelling) -> Bool {
   mark = story.marks.get(at) else return false
-  help.get(at) == true and vocabulary.teaches(story, mark, spelling)
+  help.get(at) == true and is_on_spelling(story, mark, spelling)
 }
 
 // What must never happen: the option adds help, or leaves a word bare though the latest help that's

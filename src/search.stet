@@ -1,21 +1,21 @@
 // Looks for thousands of spellings at once. It pays no heed to spacing, so it only suggests places.
-import unicode
+import ./spellings { Spelling }
 import ./tokens { Span, Token }
 
 // A tree of the spellings, with a branch for each token, whose root is node 0. Tokens are numbered
 // so that following a long phrase compares no text.
 pub type Search {
-  numbers: Map<Text, Size> = Map(),
+  numbers: Map<Spelling, Size> = Map(),
   branches: Map<(Size, Size), Size> = Map(),
   last_nodes: Set<Size> = Set(),
 }
 
 pub fn Search.new() -> Search { Search {} }
 
-pub fn Search.add(edit self, spelling: Str) {
+pub fn Search.add(edit self, words: Str) {
   var node = 0
-  for token in tokens.of(spelling) {
-    number = @numbers.get_or_insert(key(spelling, token), @numbers.size)
+  for token in tokens.of(words) {
+    number = @numbers.get_or_insert(spelling_of(words, token), @numbers.size)
     node = @branches.get_or_insert((node, number), @branches.size + 1)
   }
 
@@ -30,7 +30,7 @@ pub data Place { spans: List<Span>, last_word: List<Span> }
 // The places are in order of their words.
 pub fn Search.places(self, text: Str) -> List<Place> {
   all = tokens.of(text)
-  numbers = all.map(token => @numbers.get(key(text, token)))
+  numbers = all.map(token => @numbers.get(spelling_of(text, token)))
   var by_words = Map<(Size, Size), List<Span>>()
   for first in 0..all.size {
     var node = 0, words: (Size, Size)? = none
@@ -52,4 +52,6 @@ pub fn Search.places(self, text: Str) -> List<Place> {
   })
 }
 
-fn key(text: Str, token: Token) -> Text { unicode.name_key(text[token.span.start..token.span.end]) }
+fn spelling_of(text: Str, token: Token) -> Spelling {
+  Spelling(text[token.span.start..token.span.end])
+}

@@ -27,14 +27,14 @@ pub fn Mark.moved_to(self, start: Size, end: Size) -> Mark { Mark { ..self, star
 
 // Returns the words that the mark covers in its story's text, on one line.
 pub fn Mark.words(self, text: Str) -> Text {
-  claim result == @spelling(text)
+  claim result == @words_spec(text)
 
   words = single_spaced(text[@start..@end])
   proof unicode.utf8_round_trips_text(words)
   words
 }
 
-pub spec fn Mark.spelling(self, text: [u8]) -> [u8] {
+pub spec fn Mark.words_spec(self, text: [u8]) -> [u8] {
   if @start <= @end <= text.size { unicode.utf8_of_chars(tidied(text[@start..@end])) } else { [] }
 }
 

@@ -2,6 +2,7 @@
 import scan
 import unicode
 import ./coverage { Coverage }
+import ./spellings { Spelling }
 import ./stories { Story }
 import ./tokens { Span }
 
@@ -12,12 +13,12 @@ data Listing { name: Text, position: scan.Position, word: Text, times: Size }
 pub fn list(lessons: [Story], names: [Text]) -> Text {
   require names.size == lessons.size
 
-  var found = Map<Text, Listing>()
+  var found = Map<Spelling, Listing>()
   for lesson, story in lessons {
     positions = story.positions()
     for span in bare_words(story) {
       word = story.text[span.start..span.end]
-      edit listing = found.get_or_insert_by(unicode.name_key(word), () => Listing {
+      edit listing = found.get_or_insert_by(Spelling(word), () => Listing {
         name: names[lesson],
         position: positions[span.start],
         word,

@@ -1,3 +1,4 @@
+import ./spellings { spelling_at }
 import ./stories
 
 // Lists what the story teaches for the words, each as "form/gloss".
