@@ -97,10 +97,10 @@ fn recognize(written: [Story], files: [cli.File]) -> List<Story> {
   }
 
   recognition.mark_all(written) catch ambiguous {
-    for place in ambiguous.places {
-      at = "{files[place.lesson].text()}:{place.position.line}:{place.position.column}"
-      senses = place.senses.map(sense => "[{sense.form}: {sense.gloss}]").join(" or ")
-      io.print_error("{at}: {place.words} needs a mark here, since it could be {senses}")
+    for report in ambiguous.reports {
+      at = "{files[report.lesson].text()}:{report.position.line}:{report.position.column}"
+      senses = report.senses.map(sense => "[{sense.form}: {sense.gloss}]").join(" or ")
+      io.print_error("{at}: {report.words} needs a mark here, since it could be {senses}")
     }
 
     fail Refused { exit_code: exit_mistake }

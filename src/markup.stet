@@ -38,7 +38,7 @@ pub spec fn read_on(so_far: Reading, rest: [u8]) -> Reading? {
   }
 
   if not is_markup(rest[0]) { return read_on(with_plain(so_far, [rest[0]]), rest[1..]) }
-  read_on(try with_sign(so_far, rest[0]), rest[1..])
+  read_on(try with_markup(so_far, rest[0]), rest[1..])
 }
 
 pub spec fn is_markup(byte: u8) -> Bool { byte is '[' | ']' | '|' | '\\' }
@@ -52,9 +52,9 @@ pub spec fn with_plain(so_far: Reading, plain: [u8]) -> Reading {
   }
 }
 
-pub spec fn with_sign(so_far: Reading, sign: u8) -> Reading? {
+pub spec fn with_markup(so_far: Reading, byte: u8) -> Reading? {
   Reading { text, marks, open, part, mark } = so_far
-  match (part, sign) {
+  match (part, byte) {
     (:story, '[') => Reading { ..so_far, open: open + [text.size] }
     (:story, '|') if open.last() is some(start) and 0 <= start <= text.size => Reading {
       ..so_far,

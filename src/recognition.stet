@@ -12,10 +12,13 @@ import ./stories { Mark, Story }
 import ./tokens { Span }
 import ./vocabulary { Vocabulary }
 
-// Unmarked words that several entries fit. `senses` has a mark for each of those.
-pub data Ambiguity { lesson: Size, position: scan.Position, words: Text, senses: List<Mark> }
+// Unmarked words that several entries fit. `fits` has a mark for each way to read them.
+data Ambiguity { fits: List<Mark> }
 
-pub data Ambiguous { places: List<Ambiguity> }
+// An ambiguity as the teacher is told of it. `senses` has a mark for each of its entries.
+pub data AmbiguityReport { lesson: Size, position: scan.Position, words: Text, senses: List<Mark> }
+
+pub data Ambiguous { reports: List<AmbiguityReport> }
 
 // Returns the stories with a mark on all that's recognized, or else fails with every ambiguity.
 pub fn mark_all(lessons: [Story]) -> List<Story> {
@@ -24,7 +27,7 @@ pub fn mark_all(lessons: [Story]) -> List<Story> {
     every at, story in result { last_marked(lessons[..at + 1]) == story }
   }
 
-  var vocabulary = Vocabulary(), marked = List<Story>(), places = List<Ambiguity>()
+  var vocabulary = Vocabulary(), marked = List<Story>(), reports = List<AmbiguityReport>()
   for lesson, story in lessons {
     invariant vocabulary.is_taught_by(lessons[..lesson])
     invariant taught_by(lessons[..lesson]) is some(known) and identical(known, vocabulary)
@@ -35,13 +38,13 @@ pub fn mark_all(lessons: [Story]) -> List<Story> {
     vocabulary = vocabulary.after(story)
     prove vocabulary.is_taught_by(lessons[..lesson + 1])
     prove taught_by(lessons[..lesson + 1]) is some(now) and identical(now, vocabulary)
-    Findings { marks, clashes } = recognize(story, vocabulary)
+    Findings { marks, ambiguities } = recognize(story, vocabulary)
     prove every mark in marks { is_recognized(mark, story, lessons[..lesson + 1]) }
     marked.push(story.with_marks(marks))
-    if not clashes.is_empty() { places.append(ambiguities(lesson, story, clashes)) }
+    if not ambiguities.is_empty() { reports.append(reported(ambiguities, story, lesson)) }
   }
 
-  if not places.is_empty() { fail Ambiguous { places } }
+  if not reports.is_empty() { fail Ambiguous { reports } }
   marked
 }
 
@@ -103,8 +106,7 @@ spec fn is_fit(mark: Mark, story: Story, known: Vocabulary) -> Bool {
     and sense.gloss == mark.gloss
 }
 
-// Each of `clashes` is the marks that fit one place, and don't all have the same entry.
-data Findings { marks: List<Mark>, clashes: List<List<Mark>> }
+data Findings { marks: List<Mark>, ambiguities: List<Ambiguity> }
 
 fn recognize(story: Story, vocabulary: Vocabulary) -> Findings {
   claim every mark in result.marks { is_fit(mark, story, vocabulary) }
@@ -116,7 +118,7 @@ fn recognize(story: Story, vocabulary: Vocabulary) -> Findings {
   }
 
   written = Coverage(story)
-  var marks = List<Mark>(), clashes = List<List<Mark>>()
+  var marks = List<Mark>(), ambiguities = List<Ambiguity>()
   for place in vocabulary.search.places(story.text) {
     var fits = marks_that_fit(story, place.spans, written, vocabulary)
 
@@ -129,10 +131,14 @@ fn recognize(story: Story, vocabulary: Vocabulary) -> Findings {
       fits.append(marks_that_fit(story, with_sign, written, vocabulary))
     }
 
-    if fits.all(fit => fit.entry == widest.entry) { marks.push(widest) } else { clashes.push(fits) }
+    if fits.all(fit => fit.entry == widest.entry) {
+      marks.push(widest)
+    } else {
+      ambiguities.push(Ambiguity { fits })
+    }
   }
 
-  Findings { marks, clashes }
+  Findings { marks, ambiguities }
 }
 
 fn marks_that_fit(story: Story, spans: [Span], written: Coverage, known: Vocabulary) -> List<Mark> {
@@ -177,12 +183,13 @@ fn is_longer_phrase(text: Str, mark: Span, inner: Span) -> Bool {
     and (has_letter(text, mark.start, inner.start) or has_letter(text, inner.end, mark.end))
 }
 
-fn ambiguities(lesson: Size, story: Story, clashes: [List<Mark>]) -> List<Ambiguity> {
+fn reported(ambiguities: [Ambiguity], story: Story, lesson: Size) -> List<AmbiguityReport> {
   positions = story.positions()
-  clashes.map(fits => {
-    start = fits.map(fit => fit.start).min() else panic("a clash has marks")
-    end = fits.map(fit => fit.end).max() else panic("a clash has marks")
-    Ambiguity {
+  ambiguities.map(ambiguity => {
+    fits = ambiguity.fits
+    start = fits.map(fit => fit.start).min() else panic("an ambiguity has marks")
+    end = fits.map(fit => fit.end).max() else panic("an ambiguity has marks")
+    AmbiguityReport {
       lesson,
       position: positions[start],
       words: single_spaced(story.text[start..end]),

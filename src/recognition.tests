@@ -5,9 +5,9 @@ import ./stories
 // Lists the last story's marks as "words=gloss", or else each ambiguity.
 fn marks_in(sources: [Str]) -> List<Text> {
   marked = mark_all(sources.map(source => stories.parse(source))) catch Ambiguous(found) {
-    return found.places.map(place => {
-      at = "{place.lesson}:{place.position.line}:{place.position.column}"
-      "{at} {place.words}={place.senses.map(sense => sense.gloss).join("|")}"
+    return found.reports.map(report => {
+      at = "{report.lesson}:{report.position.line}:{report.position.column}"
+      "{at} {report.words}={report.senses.map(sense => sense.gloss).join("|")}"
     })
   }
 
@@ -56,7 +56,7 @@ test "two spellings of one entry are one appearance" {
   expect marks_in(["[ama||x] [ama:|ama|x] [(ama|ama|x]", "(ama: (ama"]) == ["ama:=x", "(ama=x"]
 }
 
-test "every place that two entries fit is reported, in order" {
+test "every ambiguity is reported, in order" {
   expect marks_in(["a\n[a||x] [a b||z]", "a b\n[a||y] [a b||w]", "[c a||v]"])
     == ["1:1:1 a=x|y", "1:1:1 a b=z|w", "1:2:9 a=x|y", "2:1:4 a=x|y"]
   expect marks_in(["[ama||x] [ama:||y] [(ama|ama|x]\nama (ama:"]) == ["0:2:5 (ama:=x|y"]
@@ -82,9 +82,9 @@ fn expect_as_modeled(strokes: [Stroke]) {
   course = drafts.typed(strokes)
   expected = recognition_model.ambiguities(course)
   marked = mark_all(course.map(draft => stories.parse(draft.source))) catch Ambiguous(found) {
-    expect expected == found.places.map(place => {
-      glosses = place.senses.map(sense => sense.gloss)
-      "{place.lesson}:{place.position.line}:{place.position.column} {place.words} {glosses}"
+    expect expected == found.reports.map(report => {
+      glosses = report.senses.map(sense => sense.gloss)
+      "{report.lesson}:{report.position.line}:{report.position.column} {report.words} {glosses}"
     })
 
     return

@@ -107,7 +107,7 @@ pub data Mistake { problem: Problem, line: Int, column: Int }
 // A mark whose [ has been read. `bracket` is an offset in the source, and `start` one in the text.
 type OpenMark { bracket: Size, start: Size }
 
-const signs = ascii_set(`[]|\`)
+const markup_bytes = ascii_set(`[]|\`)
 
 pub fn parse(source: Str) -> Story {
   // A story is refused if it has a mistake, and not otherwise.
@@ -238,7 +238,7 @@ fn read_plain(edit input: scan.Scanner) -> Text {
     }
 
     spec before = input.rest
-    run = input.eat_until_one_of(signs)
+    run = input.eat_until_one_of(markup_bytes)
     prove every so_far: Reading {
       read_on(so_far, (old input).rest) == read_on(with_plain(so_far, plain + run), input.rest)
     } by {
@@ -248,7 +248,7 @@ fn read_plain(edit input: scan.Scanner) -> Text {
     plain.add(run)
     at = input.offset()
     if not input.eat(`\`) { return plain }
-    if not (input.peek_byte() is some(byte) and signs.has(byte)) {
+    if not (input.peek_byte() is some(byte) and markup_bytes.has(byte)) {
       fail mistake(input, at, :bad_escape)
     }
 

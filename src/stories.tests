@@ -129,7 +129,7 @@ const sample = "[[osda||good] [sunalei|sunalei|morning]||good morning], [ama||wa
 
 test "leaving out any one bracket or bar is noticed" {
   for at, byte in sample.bytes {
-    if signs.has(byte) {
+    if markup_bytes.has(byte) {
       expect parse("{sample[..at]}{sample[at + 1..]}") fails Mistake { .. }
     }
   }
