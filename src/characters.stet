@@ -55,6 +55,10 @@ pub fn character_end(text: Str, at: Size) -> Size {
 // These may be punctuation, or may end a spelling, as in ama:, ama? and tsalag(i).
 pub const signs = ascii_set(":?)")
 
+// Whether the byte is a sign for length or the glottal stop, which can turn the word before it into
+// another. A ) isn't one. It only closes a bracket, and a word that owns it has the ( as well.
+pub fn may_be_a_sound(text: Str, at: Size) -> Bool { text.get(at) is some(':' | '?') }
+
 spec fn kind_of(code: Int) -> Kind {
   if spacing.is_space(code) or code == '—' or code == '–' or code == '…' { return :word_break }
   punctuation: List<Int> = ['.', ',', ';', ':', '!', '?', '"', '“', '”', '«', '»', '(', ')']

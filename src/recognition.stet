@@ -3,9 +3,11 @@ part proofs/recognition
 
 import scan
 import ./boundaries { has_letter, has_letter_spec, is_whole_words, is_whole_words_spec }
+import ./characters { may_be_a_sound }
 import ./coverage { Coverage }
 import ./entries { Entry }
 import ./paragraphs
+import ./search { Match }
 import ./spacing { single_spaced }
 import ./spellings { Spelling, is_on_spelling, spelling_at }
 import ./stories { Mark, Story }
@@ -119,26 +121,32 @@ fn recognize(story: Story, vocabulary: Vocabulary) -> Findings {
 
   written = Coverage(story)
   var marks = List<Mark>(), ambiguities = List<Ambiguity>()
-  for place in vocabulary.search.places(story.text) {
-    var fits = marks_that_fit(story, place.spans, written, vocabulary)
+  matches = vocabulary.search.matches(story.text)
+  for found in matches {
+    fits = marks_that_fit(story, found.spans, written, vocabulary)
 
     // If both ama and ama: fit, the sign stays with its word.
     widest = fits.max_by(fit => (fit.end, -fit.start)) else continue
 
-    // A sign that a phrase stops short of could also be its last word's, as in osda ama:.
-    if story.text.get(widest.end) is some(':' | '?') {
-      with_sign = place.last_word.filter(word => word.end > widest.end)
-      fits.append(marks_that_fit(story, with_sign, written, vocabulary))
-    }
-
-    if fits.all(fit => fit.entry == widest.entry) {
+    with_sign = last_word_with_sign(story.text, found, widest.end, matches)
+    rivals = marks_that_fit(story, with_sign, written, vocabulary)
+    if are_all_for(widest.entry, fits) and are_all_for(widest.entry, rivals) {
       marks.push(widest)
     } else {
-      ambiguities.push(Ambiguity { fits })
+      ambiguities.push(Ambiguity { fits: fits + rivals })
     }
   }
 
   Findings { marks, ambiguities }
+}
+
+fn are_all_for(entry: Entry, marks: [Mark]) -> Bool { marks.all(mark => mark.entry == entry) }
+
+// The colon rule: a : or ? that a phrase stops short of, at `end`, could also be its last word's,
+// as in osda ama:. Returns the spans of that word that take the sign in.
+fn last_word_with_sign(text: Str, phrase: Match, end: Size, all: [Match]) -> List<Span> {
+  if not may_be_a_sound(text, end) { return [] }
+  search.last_word_of(phrase, all).filter(word => word.end > end)
 }
 
 fn marks_that_fit(story: Story, spans: [Span], written: Coverage, known: Vocabulary) -> List<Mark> {

@@ -74,6 +74,7 @@ test "a phrase is reported if its last word fits with the next : or ?, as anothe
 test "a phrase isn't reported for its own entry, for other punctuation, or for its own : or ?" {
   expect marks_in(["[a b|f|x] [b:|f|x]", "a b:"]) == ["a b=x", "b:=x"]
   expect marks_in(["[a b||x] [b!||y]", "a b!"]) == ["a b=x", "b!=y"]
+  expect marks_in(["[a b||x] [b)||y]", "a b)"]) == ["a b=x", "b)=y"]
   expect marks_in(["[a b||x] [a b:|a b|x] [b:||y]", "a b:"]) == ["b:=y", "a b:=x"]
   expect marks_in(["[a b?||x] [b||y]", "a b?"]) == ["b=y", "a b?=x"]
 }

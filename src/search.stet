@@ -1,4 +1,4 @@
-// Looks for thousands of spellings at once. It pays no heed to spacing, so it only suggests places.
+// Looks for thousands of spellings at once. It ignores spacing, so a match is only a suggestion.
 import ./spellings { Spelling }
 import ./tokens { Span, Token }
 
@@ -22,13 +22,13 @@ pub fn Search.add(edit self, words: Str) {
   @last_nodes.add(node)
 }
 
-// A run of words that has one of the spellings. It has several `spans` if spellings differ in the
-// punctuation around those words, as ama and ama: do. For a phrase, `last_word` has the spans of
-// its last word alone.
-pub data Place { spans: List<Span>, last_word: List<Span> }
+// A run of words that has one of the spellings. `words` is the indexes of its first and last among
+// the text's tokens. It has several `spans` if spellings differ in the punctuation around those
+// words, as ama and ama: do.
+pub data Match { words: (Size, Size), spans: List<Span> }
 
-// The places are in order of their words.
-pub fn Search.places(self, text: Str) -> List<Place> {
+// The matches are in order of their words.
+pub fn Search.matches(self, text: Str) -> List<Match> {
   all = tokens.of(text)
   numbers = all.map(token => @numbers.get(spelling_of(text, token)))
   var by_words = Map<(Size, Size), List<Span>>()
@@ -45,11 +45,17 @@ pub fn Search.places(self, text: Str) -> List<Place> {
     }
   }
 
-  by_words.entry_list().sorted_by(run => run.key).map(run => {
-    (first, last) = run.key
-    last_word = if first < last { by_words.get((last, last)) else [] } else { [] }
-    Place { spans: run.value, last_word }
-  })
+  by_words.map((words, spans) => Match { words, spans }).sorted_by(found => found.words)
+}
+
+// Returns the spans that a phrase's last word has by itself, among `all` the text's matches. A
+// match of one word has none.
+pub fn last_word_of(phrase: Match, all: [Match]) -> [Span] {
+  (first, last) = phrase.words
+  if first == last { return [] }
+
+  next = all.get(all.partition_point(found => found.words < (last, last))) else return []
+  if next.words == (last, last) { next.spans } else { [] }
 }
 
 fn spelling_of(text: Str, token: Token) -> Spelling {

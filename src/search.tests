@@ -1,8 +1,8 @@
-// Lists the places, with a / between the spans of each.
+// Lists the matches, with a / between the spans of each.
 fn found(spellings: [Str], text: Str) -> List<Text> {
   var search = Search()
   for spelling in spellings { search.add(spelling) }
-  search.places(text).map(place => place.spans.map(span => text[span.start..span.end]).join("/"))
+  search.matches(text).map(run => run.spans.map(span => text[span.start..span.end]).join("/"))
 }
 
 test "only whole words are found, whatever their case and however accents were typed" {
@@ -20,6 +20,6 @@ test "phrases may overlap, and are in order of their words" {
   expect found(["a a"], "a a\na") == ["a a", "a\na"]
 }
 
-test "spellings of the same words share a place" {
+test "spellings of the same words share a match" {
   expect found(["ama", "ama:", "(ama"], "(ama: ama") == ["(ama/ama/ama:", "ama"]
 }
