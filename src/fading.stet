@@ -106,31 +106,25 @@ spec fn remembers(known: Familiarity?, earlier: [Story], so_far: [Mark], entry: 
     }
 }
 
-// What must never happen, whatever the pace: a learner meets an entry without help, though it's
-// new, or was in none of the last `absence` lessons.
-pub proof fn nobody_is_left_guessing(lessons: [Story], pace: Pace, lesson: Size, at: Size) {
-  require lesson < lessons.size and at < lessons[lesson].marks.size
+// Whether the mark's entry is new there, or was in none of the last `absence` lessons.
+pub spec fn is_new_or_forgotten(lessons: [Story], pace: Pace, lesson: Int, at: Int) -> Bool {
+  require 0 <= lesson < lessons.size and 0 <= at < lessons[lesson].marks.size
 
-  spec entry = lessons[lesson].marks[at].entry
-
-  require every mark in lessons[lesson].marks[..at] { mark.entry != entry }
-
-  spec is_new = every story in lessons[..lesson] { lacks(story, entry) }
-  spec is_forgotten = every past in 0..lesson {
-    lesson - past > pace.absence or lacks(lessons[past], entry)
-  }
-
-  claim if plan(lessons, pace) returns help {
-    if is_new { help[lesson][at] }
-  }
-
-  claim if plan(lessons, pace) returns help {
-    if is_forgotten { help[lesson][at] }
+  entry = lessons[lesson].marks[at].entry
+  lacks(lessons[lesson].marks[..at], entry) and every past in 0..lesson {
+    lesson - past > pace.absence or lacks(lessons[past].marks, entry)
   }
 }
 
-spec fn lacks(story: Story, entry: Entry) -> Bool {
-  every mark in story.marks { mark.entry != entry }
+spec fn lacks(marks: [Mark], entry: Entry) -> Bool {
+  every mark in marks { mark.entry != entry }
+}
+
+// What must never happen, whatever the pace: a learner meets such an entry without help.
+pub proof fn nobody_is_left_guessing(lessons: [Story], pace: Pace, lesson: Size, at: Size) {
+  require lesson < lessons.size and at < lessons[lesson].marks.size
+  require is_new_or_forgotten(lessons, pace, lesson, at)
+  claim if plan(lessons, pace) returns help { help[lesson][at] }
 }
 
 // The same, in terms of what the teacher wrote: however often a spelling has been met, a gloss

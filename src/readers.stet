@@ -1,4 +1,6 @@
 // Sets help into a story's text.
+part proofs/readers
+
 import ./boundaries {
   has_letter_before, is_one_word_spec, is_one_word, is_word_start, skip_signs, word_end,
 }
@@ -102,15 +104,6 @@ pub proof fn no_spelling_is_cut_short(story: Story, at: Size) {
 spec fn is_in_no_spelling(code: Int) -> Bool {
   punctuation: List<Int> = ['—', '–', '.', ',', ';', '!', '…', '"', '“', '”', '«', '»', '(']
   spacing.is_space(code) or punctuation.has(code)
-}
-
-proof fn stretches_add_up(story: Story, count: Int) {
-  require 0 <= count <= story.marks.size + 1
-  decreases count
-  claim range_list(0, count).flat_map(at => stretch(story, at))
-    == story.text.bytes[..cut_after(story, count - 1)]
-
-  if count > 0 { stretches_add_up(story, count - 1) }
 }
 
 // A stretch of the story, and the help that follows it.

@@ -1,4 +1,6 @@
 // Leaves out help that would repeat the latest help for its spelling in its paragraph.
+part proofs/repeats
+
 import ./entries { Entry }
 import ./fading { Pace }
 import ./paragraphs
@@ -104,7 +106,7 @@ pub proof fn only_repeats_are_left_out(lessons: [Story], pace: Pace, lesson: Siz
   claim if left[at] { due[at] }
   claim if due[at] and not left[at] { is_repeat(lessons[lesson], left, at) }
 
-  the_first_is_left(lessons[lesson], due, left, at)
+  repeats_follow_printed_help(lessons[lesson], due, left, at + 1)
 }
 
 // Nor does it keep help that repeats the latest that's printed for the spelling in the paragraph.
@@ -116,24 +118,7 @@ pub proof fn every_repeat_is_left_out(lessons: [Story], pace: Pace, lesson: Size
   spec left = left_in(lessons, lesson, pace)
   claim if is_repeat(story, left, at) { not left[at] }
 
-  prove every sooner in 0..at {
-    if is_repeat(story, due, sooner) { is_repeat(story, left, sooner) }
-  } by {
-    the_first_is_left(story, due, left, sooner)
-  }
-}
-
-proof fn the_first_is_left(story: Story, due: [Bool], left: [Bool], at: Int) {
-  require 0 <= at < story.marks.size and left.size == story.marks.size
-  require every each in 0..left.size { left[each] == is_left(story, due, each) }
-  decreases at
-  claim if is_repeat(story, due, at) { is_repeat(story, left, at) }
-
-  prove every sooner in 0..at {
-    if is_repeat(story, due, sooner) { is_repeat(story, left, sooner) }
-  } by {
-    the_first_is_left(story, due, left, sooner)
-  }
+  repeats_follow_printed_help(story, due, left, at)
 }
 
 // What must never happen: a word that's due help is bare, and the last help that a learner saw for
@@ -161,17 +146,15 @@ pub proof fn no_sense_is_read_as_another(
   only_repeats_are_left_out(lessons, pace, lesson, at)
 }
 
-// What must never happen, whatever help its spelling has had: a learner meets an entry without
-// help, though it's new, or was in none of the last `absence` lessons.
-pub proof fn nobody_is_left_guessing(lessons: [Story], pace: Pace, lesson: Size, at: Size) {
+// What must never happen, whatever help its spelling has had: the option takes help from an entry
+// that's new or forgotten.
+pub proof fn no_repeats_leaves_nobody_guessing(
+  lessons: [Story],
+  pace: Pace,
+  lesson: Size,
+  at: Size,
+) {
   require lesson < lessons.size and at < lessons[lesson].marks.size
-
-  spec entry = lessons[lesson].marks[at].entry
-
-  require every mark in lessons[lesson].marks[..at] { mark.entry != entry }
-  require every past in 0..lesson {
-    lesson - past > pace.absence or every mark in lessons[past].marks { mark.entry != entry }
-  }
-
+  require fading.is_new_or_forgotten(lessons, pace, lesson, at)
   claim if plan(lessons, pace) returns help { help[lesson][at] }
 }
