@@ -1,48 +1,67 @@
 # readers
 
-Turns annotated stories into a sequence of lessons. Each reader has help beside the words that are
-new, drops it as learners meet them again, and brings it back after a long absence. A glossary of
-everything so far follows. It was made for a Cherokee language program, and takes syllabary and
-Latin spellings alike.
+This program turns a teacher's stories into a sequence of lessons. You mark words with their
+meanings, and it prints a reader for each story, with help beside the words that are new. The help
+fades as learners meet a word again, and comes back after a long absence. A glossary of everything
+so far follows. The program was made for teachers of Cherokee, and takes syllabary and Latin
+spellings alike.
+
+## A first story
+Save these two lines as story.txt, in plain text with UTF-8. Each mark in them has the shape
+`[words|dictionary form|gloss]`, and a gloss is a short English meaning.
+
+    [ᎩᏟ||dog] [ᎠᎹ||water] [ᎤᏚᎵᎭ||wants].
+    [ᎠᎹ||water] [ᎠᏆᏚᎵᎭ|ᎤᏚᎵᎭ|wants]. [ᏩᏙ||thank you].
+
+In this folder, build the program once, and then run it on the story.
+
+    stet build
+    tmp/main --times 1 story.txt
+
+The second command prints the reader and its glossary.
+
+    Lesson 1
+    ========
+
+    ᎩᏟ [dog] ᎠᎹ [water] ᎤᏚᎵᎭ [wants].
+    ᎠᎹ ᎠᏆᏚᎵᎭ. ᏩᏙ [thank you].
+
+    Glossary through lesson 1
+    =========================
+
+    ᎠᎹ: water (from lesson 1, met 2 times)
+    ᎠᏆᏚᎵᎭ → ᎤᏚᎵᎭ: wants
+    ᎤᏚᎵᎭ: wants (from lesson 1, met 2 times)
+    ᎩᏟ: dog (from lesson 1, met 1 time)
+    ᏩᏙ: thank you (from lesson 1, met 1 time)
+
+`--times 1` gives help only the first time, so "water" and "wants" have none in the second line.
+Without it, they'd have help three times. The stories here are only meant to show the marks, and no
+speaker has checked them.
 
 ## Marking a story
-A story is a plain text file in UTF-8. A mark is `[words|dictionary form|gloss]`.
-
-A word, and one that's already in its dictionary form:
+Give a word's dictionary form between the bars, or leave that empty if the word is already in it.
 
     [ᎠᏆᏚᎵᎭ|ᎤᏚᎵᎭ|wants]    prints as    ᎠᏆᏚᎵᎭ [ᎤᏚᎵᎭ: wants]
     [ᎠᎹ||water]    prints as    ᎠᎹ [water]
 
-Help leaves out a dictionary form that differs from the words only in how accents were typed. One
-that differs in case is given.
-
-A phrase, which may have marks inside it, and part of a word:
+You can also mark a phrase, which may have marks inside it, or part of a word.
 
     [[ᎣᏍᏓ||good] ᏑᎾᎴᎢ||good morning]    prints as    ᎣᏍᏓ [good] ᏑᎾᎴᎢ [ᎣᏍᏓ ᏑᎾᎴᎢ = good morning]
     [ᎠᎹ||water]Ᏹ    prints as    ᎠᎹᏱ [ᎠᎹ = water]
 
 An *entry* is a dictionary form with a gloss, so `[ᎠᎹ||water]` and `[ᎠᎹ||salt]` are counted
-separately. Unmarked words aren't counted, so mark an entry every time, with the same form and
-gloss, or else use `--mark-once`. To print `[`, `]`, `|` or `\`, put a `\` before it.
+separately, as are "dog" and "a dog". Unmarked words aren't counted, so mark an entry every time,
+with the same form and gloss, or else use `--mark-once`. To print `[`, `]`, `|` or `\`, put a `\`
+before it.
 
-A word ends at a space, a dash or an ellipsis. An ellipsis (`…`, or three or more dots in a row), or
-two or more hyphens in a row, is treated just as an em dash is. One hyphen, one or two dots, a `/`
-or a `,` between letters leaves one word.
-
-A mark that you write is on *whole words* if all that it leaves out of them is punctuation and
-single quotes (`‘`, `’` or `'`). That goes for `--mark-once` and `--no-repeats`. The program can't
-tell a quote from a glottal stop, so help comes after it, and an unmarked `‘ᎠᎹ’` isn't recognized as
-ᎠᎹ.
-
-    ‘[ᎠᎹ||salt]’    prints as    ‘ᎠᎹ’ [ᎠᎹ = salt]
-
-## Running it
-`stet build` writes the program to tmp/main. Name the stories in lesson order. If you use a `*`,
-number the files 01, 02 and so on, or else 10 comes before 2.
+## Making a course
+Each story is a lesson, so name the files in lesson order. If you use a `*`, number them 01, 02 and
+so on, or else 10 comes before 2. The folder examples/ has a course of three short stories.
 
     tmp/main --times 1 --absence 1 examples/*.txt
 
-prints
+That prints the readers below. "Thank you" has help again in lesson 3, after a lesson without it.
 
     Lesson 1
     ========
@@ -73,7 +92,7 @@ prints
     ᏑᎾᎴᎢ: morning (from lesson 1, met 1 time)
     ᏩᏙ: thank you (from lesson 1, met 2 times)
 
-The examples are there to show the marks, and no speaker has checked them.
+These are all the options.
 
 | Option | Meaning |
 |-|-|
@@ -84,11 +103,11 @@ The examples are there to show the marks, and no speaker has checked them.
 | `--no-repeats` | Leave out help that repeats the latest help for its spelling in that paragraph. |
 | `--unmarked` | List the words that still need a mark, in place of the readers and the glossary. |
 
-To make a handout: `tmp/main --lesson 2 examples/*.txt > handout.txt`.
+To make a handout, run `tmp/main --lesson 2 examples/*.txt > handout.txt`.
 
-A mistake in a mark is reported with its file, line and column, and no reader is printed, even if the
-mistake comes after the lesson that `--lesson` names. The exit code is then 1. It's 2 for a wrong
-option or a file that can't be read, and 3 if output was lost.
+A mistake in a mark is reported with its file, line and column, and no reader is printed, even if
+the mistake comes after the lesson that `--lesson` names. The exit code is then 1. It's 2 for a
+wrong option or a file that can't be read, and 3 if output was lost.
 
 ## Marking a word once
 With `--mark-once`, a mark on whole words teaches their spelling, for all of that story and every
@@ -123,7 +142,7 @@ recognized words alike.
     ᏩᏙ [thank you], ᏩᏙ, ᏩᏙ!
     ᎠᎹ [water], ᎠᎹ, ᎠᎹ [salt], ᎠᎹ [water].
 
-- A paragraph ends at a blank line or at the end of its story. A line with only spaces is blank.
+- A paragraph ends at a blank line or at the end of its story.
 - Case, spacing and how an accent was typed make no difference. Another inflection is another
   spelling, and a phrase isn't the same spelling as a word inside it.
 - Help for part of a word stays, and doesn't count as help for that spelling.
@@ -141,6 +160,23 @@ with no letter or syllable, such as numbers, aren't listed.
 A last `:` or `?` is punctuation here. A round bracket right beside a word is part of it if its
 partner is inside the word, so `tsalag(i)` and `(a)ma` are listed whole, and `(ama)` as `ama`.
 
+## Fine points
+Help leaves out a dictionary form that differs from the words only in how accents were typed. One
+that differs in case is given.
+
+A word ends at a space, a dash or an ellipsis. An ellipsis (`…`, or three or more dots in a row), or
+two or more hyphens in a row, is treated just as an em dash is. One hyphen, one or two dots, a `/`
+or a `,` between letters leaves one word.
+
+A line with only spaces on it is blank.
+
+A mark that you write is on *whole words* if all that it leaves out of them is punctuation and
+single quotes (`‘`, `’` or `'`). That goes for `--mark-once` and `--no-repeats`. The program can't
+tell a quote from a glottal stop, so help comes after it, and an unmarked `‘ᎠᎹ’` isn't recognized as
+ᎠᎹ.
+
+    ‘[ᎠᎹ||salt]’    prints as    ‘ᎠᎹ’ [ᎠᎹ = salt]
+
 ## Limits
 - A line ends with LF or CR LF. A story saved with "CR only" line endings counts as one line, and so
   as one paragraph.
@@ -155,7 +191,7 @@ partner is inside the word, so `tsalag(i)` and `(a)ma` are listed whole, and `(a
 - An empty file is a lesson, so keep handouts out of the stories' folder.
 
 ## What's proved, and what's tested
-Proved, for any stories and settings:
+The compiler has proved these statements, for any stories and settings.
 - **Reading.** A story's text is its file without the markup or a byte-order mark, byte for byte.
   Every mark is found, even inside a phrase, with the words, dictionary form and gloss that were
   written on it. Only the spacing of those is tidied. A story is refused exactly when it breaks the
@@ -191,7 +227,7 @@ Proved, for any stories and settings:
   that you named, in their order, with the options that you gave. It prints none if a mark is wrong,
   a story can't be read, or `--mark-once` asks for a mark. It refuses stories for no other reason.
 
-Where the proofs stop:
+The proofs have these limits.
 - They're about runs that finish. That no story makes the program crash or hang is only tested.
 - A word ends at a space, a dash or an ellipsis, less the punctuation before that. A last `:` or `?`
   that a mark stops short of counts as punctuation, even if it was meant as a sign for length or the
@@ -200,20 +236,22 @@ Where the proofs stop:
 - They take Stet's libraries as given for reading files and the command line, and for what Unicode
   says of spaces and accents.
 
-Only tested:
-- Telling when two spellings are the same, which `--mark-once`, `--no-repeats` and the glossary's
-  other spellings all rely on.
-- That `--mark-once` finds every taught word and phrase, counts each once, and finds no phrase
-  across a blank line. The proofs about help and counts cover only what it has found.
-- That `--mark-once` asks for a mark wherever two entries fit, as with `ama` and `ama:` or with
+These things are only tested, on examples and on generated stories.
+- The program tells when two spellings are the same. `--mark-once`, `--no-repeats`, `--unmarked` and
+  the glossary's other spellings all rely on that.
+- `--mark-once` finds every taught word and phrase, counts each once, and finds no phrase across a
+  blank line. The proofs about help and counts cover only what it has found.
+- `--mark-once` asks for a mark wherever two entries fit, as with `ama` and `ama:` or with
   `osda ama` and `ama:`, and nowhere else.
-- The order of the glossary's lines, and with `--mark-once` the order of help at one place.
-- The list that `--unmarked` prints, and which mistake is reported and where.
-- That `--no-repeats` changes neither that list nor the wording of a mistake.
-- The options' names and defaults, and the exit codes.
+- The glossary's lines are in the right order, and so is help at one place with `--mark-once`.
+- `--unmarked` lists the right words, and the right mistake is reported at the right place.
+- `--no-repeats` changes neither that list nor the wording of a mistake.
+- The options' names and defaults, and the exit codes, are as this page says.
 
-The tests compare the program with two simple models on generated courses, which have accents, parts
-of words, phrases, escapes and `--lesson`. They also run the built program on 200 lessons of 1,000
-words, plainly and with each of `--mark-once`, `--no-repeats` and `--unmarked`.
+The tests compare the program with slow, simple models on generated courses, which have accents,
+parts of words, phrases, escapes and `--lesson`. The models are the files in src/ whose names end in
+`_model.tests`. The tests also run the built program on 200 lessons of 1,000 words, plainly and with
+each of `--mark-once`, `--no-repeats` and `--unmarked`. To check it all, run `stet prove --thorough`
+and then `stet test --thorough --scripts`.
 
 The program can only read the files that you name. That's enforced as it runs.

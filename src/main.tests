@@ -23,6 +23,34 @@ pub fn write_drafts(course: [drafts.Draft]) -> List<Text> {
   List.filled_by(course.size, lesson => "{lesson}")
 }
 
+test "README.md's first story prints as it says" with scenarios {
+  with_tool(() => {
+    write_file(
+      "story.txt",
+      "[ᎩᏟ||dog] [ᎠᎹ||water] [ᎤᏚᎵᎭ||wants].\n[ᎠᎹ||water] [ᎠᏆᏚᎵᎭ|ᎤᏚᎵᎭ|wants]. [ᏩᏙ||thank you].\n",
+    )
+    expect run_command("--times 1 story.txt") == CommandResult {
+      stdout: """
+        Lesson 1
+        ========
+
+        ᎩᏟ [dog] ᎠᎹ [water] ᎤᏚᎵᎭ [wants].
+        ᎠᎹ ᎠᏆᏚᎵᎭ. ᏩᏙ [thank you].
+
+        Glossary through lesson 1
+        =========================
+
+        ᎠᎹ: water (from lesson 1, met 2 times)
+        ᎠᏆᏚᎵᎭ → ᎤᏚᎵᎭ: wants
+        ᎤᏚᎵᎭ: wants (from lesson 1, met 2 times)
+        ᎩᏟ: dog (from lesson 1, met 1 time)
+        ᏩᏙ: thank you (from lesson 1, met 1 time)
+
+        """,
+    }
+  })
+}
+
 test "the stories become lessons in the order given" with scenarios {
   with_tool(() => {
     expect run_command("--times 1 water salt") == CommandResult {
