@@ -44,11 +44,11 @@ These are the ones that neither SPEC.md nor README.md gives.
   inside it. So help never goes inside one, and a taught `wado.` isn't recognized in `wado...`.
 - A mark on nothing but punctuation is on no word. It teaches nothing, and keeps no word off the
   `--unmarked` list. `--no-repeats` treats it as a mark on part of a word.
-- A `:`, `?` or `)` at a word's end belongs to the word, unless a mark ends just before it. So a sign
-  for length or the glottal stop goes inside the mark.
-  - `[a||x]ma:` prints as `ama: [a = x]`. `[ama||x]:` prints as `ama [x]:`, even if another mark
-    covers the colon.
-  - Punctuation inside a mark is part of its spelling, so `ama:` doesn't repeat `ama`.
+- A last `:` or `?` is part of a spelling only if the mark takes it in, so a sign for length or the
+  glottal stop belongs inside the mark.
+  - Help goes after one, or after a last `)`, unless a mark ends just before it. So `[a||x]ma:`
+    prints as `ama: [a = x]`, and `[ama||x]:` as `ama [x]:`, even if another mark covers the colon.
+  - With `--no-repeats`, `ama:` doesn't repeat `ama`. The same goes for any punctuation in a mark.
   - If `ama` and `ama:` were taught with the same entry, an unmarked `ama:` is one appearance, of
     `ama:`. The spelling that ends last is chosen, and then the one that starts first.
   - If `ama`, `ama:` and `osda ama` were taught as three entries, an unmarked `osda ama:` is reported
@@ -57,7 +57,7 @@ These are the ones that neither SPEC.md nor README.md gives.
 ### Help and the glossary
 - In both, spaces and line breaks within a mark's part become one space, and those around it are
   dropped. In the story they all stay, even just inside a mark's `[`.
-- Help goes before any other punctuation that follows its word.
+- Help goes before the other punctuation that follows its word, but after an apostrophe.
 - The glossary has Latin words from a to z, ignoring case and the signs for tone, length and the
   glottal stop, then ł, ŋ, ə and the like, and then the syllabary in the order of its chart.
 - A spelling that differs from its dictionary form only in case has no line of its own there.
