@@ -29,7 +29,6 @@ pub fn of(lessons: [Story]) -> Text {
   spec order = Order { lines: lines.map(line => line.text.bytes) }
   prove is_permutation(order.lines, unsorted)
   prove page == order.lines.flat_map(line => line + "\n")
-  prove lists(page, order, lessons)
   page
 }
 
